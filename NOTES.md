@@ -1,0 +1,28 @@
+# Notes
+
+## Open questions about the spec
+1. **Does an exact match give the case reference?** The spec names only strong matches. An exact
+   match gives it too, since that's when a volunteer most needs it.
+2. **What counts as "any part" of a number?** Nearly every case reference shares a digit with some
+   number, so this can't mean one character. Here a reference *gives a number away* if it holds four
+   characters in a row of its own entry's number (all of it, if it's shorter), or the whole of any
+   other registered number that has six characters or more. Less than that happens by chance. Both
+   are compared without case, spaces and dashes.
+3. **Who may read the registry, and who is a coordinator?** The spec has no accounts, so that's left
+   to the permissions of the registry's file. Whoever can read that file has the list. Queries aren't
+   rationed either, so someone with a close guess and many tries can work out a number from the
+   strengths.
+4. **Where do strong and weak end?** The spec gives no costs. Strong is kept for likely misreadings
+   alone, because bicycles from one batch differ by a digit, and a strong match brings in the police.
+
+## Rules that must always hold
+1. A query never shows me a registered number or a part of one, even when it fails.
+2. Two numbers are at distance zero exactly when they differ only in case, spaces and dashes, and
+   the distance is the same in both directions.
+3. A likely misreading never costs more than an ordinary substitution.
+4. The strength depends only on the smallest distance, and a smaller one is never weaker.
+5. If I read a stolen bicycle's number correctly, or with a few likely misreadings, I get a case
+   reference. I never get one for a number that differs in any other way.
+6. I'm never told "none" because the registry couldn't be read.
+7. An entry stays in the registry until a coordinator retires that very entry, whatever crashes and
+   whoever else is working. After that it matches nothing.
