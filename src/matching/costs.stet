@@ -1,0 +1,53 @@
+// What each kind of difference between two frame numbers costs.
+pub module
+
+pub const misreading_cost = 1
+
+// The cost of an ordinary substitution, and of a missing or an extra character.
+pub const edit_cost = 4
+
+// Characters that look alike when they're stamped in metal, and then worn, dirty or painted over.
+// Each pair is listed in one order only.
+table is_listed(a: Char, b: Char) -> Bool {
+  '0' | 'O' or 'D' or 'Q' or '8' => true
+  '1' | 'I' or 'L' or '7'        => true
+  '2' | 'Z'                      => true
+  '3' | '8'                      => true
+  '4' | 'A'                      => true
+  '5' | 'S' or '6'               => true
+  '6' | 'G' or '8'               => true
+  '7' | 'T'                      => true
+  '8' | 'B'                      => true
+  'C' | 'G'                      => true
+  'E' | 'F'                      => true
+  'I' | 'L'                      => true
+  'M' | 'N'                      => true
+  'O' | 'D' or 'Q'               => true
+  'P' | 'R'                      => true
+  'U' | 'V'                      => true
+  _   | _                        => false
+}
+
+pub fn is_likely_misreading(a: Char, b: Char) -> Bool { is_listed(a, b) or is_listed(b, a) }
+
+pub fn substitution_cost(a: Char, b: Char) -> Int {
+  claim 0 <= result <= edit_cost
+  claim (result == 0) == (a == b)
+
+  if a == b { 0 } else if is_likely_misreading(a, b) { misreading_cost } else { edit_cost }
+}
+
+pub proof fn misreadings_cost_less(a: Char, b: Char, c: Char, d: Char) {
+  require is_likely_misreading(a, b)
+  require c != d and not is_likely_misreading(c, d)
+
+  claim substitution_cost(a, b) < substitution_cost(c, d)
+}
+
+test "the spec's misreadings are cheap in both directions" {
+  (a, b) = each(('0', 'O'), ('8', 'B'), ('1', 'I'))
+  expect substitution_cost(a, b) == 1 and substitution_cost(b, a) == 1
+}
+
+// 0 looks like 8 and 8 looks like B, but 0 doesn't look like B.
+expect substitution_cost('0', 'B') == 4

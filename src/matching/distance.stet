@@ -1,0 +1,56 @@
+// The edit distance between two frame numbers.
+pub module
+
+import ./costs { edit_cost, substitution_cost }
+import ./frame_number { FrameNumber }
+
+// The cost of the cheapest series of substitutions, insertions and deletions that turns a into b.
+pub spec fn cheapest_edits(a: [Char], b: [Char]) -> Int {
+  claim 0 <= result <= edit_cost * max(a.size, b.size)
+  decreases a.size + b.size
+
+  if a.is_empty() or b.is_empty() { return edit_cost * (a.size + b.size) }
+  a_start = a[..a.size - 1]
+  b_start = b[..b.size - 1]
+  min(
+    cheapest_edits(a_start, b_start) + substitution_cost(a[a.size - 1], b[b.size - 1]),
+    min(cheapest_edits(a_start, b), cheapest_edits(a, b_start)) + edit_cost,
+  )
+}
+
+pub fn distance(first: FrameNumber, second: FrameNumber) -> Int {
+  claim result == cheapest_edits(first.chars, second.chars)
+
+  a = first.chars
+  b = second.chars
+
+  // row[j] is the distance from the part of a that's done to b[..j].
+  var row = List.filled_by(b.size + 1, j => edit_cost * j)
+  for i in 0..a.size {
+    invariant row.size == b.size + 1
+    invariant every j in 0..=b.size { row[j] == cheapest_edits(a[..i], b[..j]) }
+
+    var diagonal = row[0]
+    row[0] += edit_cost
+    for j in 0..b.size {
+      invariant row.size == b.size + 1
+      invariant diagonal == cheapest_edits(a[..i], b[..j])
+      invariant every k in 0..=j { row[k] == cheapest_edits(a[..i + 1], b[..k]) }
+      invariant every k in j + 1..=b.size { row[k] == cheapest_edits(a[..i], b[..k]) }
+
+      substituted = diagonal + substitution_cost(a[i], b[j])
+      diagonal = row[j + 1]
+      row[j + 1] = min(substituted, min(diagonal, row[j]) + edit_cost)
+    }
+  }
+
+  row[b.size]
+}
+
+pub proof fn zero_only_if_equal(a: [Char], b: [Char]) {
+  claim (cheapest_edits(a, b) == 0) == (a == b)
+}
+
+pub proof fn is_symmetric(a: [Char], b: [Char]) {
+  claim cheapest_edits(a, b) == cheapest_edits(b, a)
+}
