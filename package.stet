@@ -3,6 +3,7 @@ stet 55 sha384:26ddffcae810c9e652173bd82c143449b901fbec22662ef3d37be99e9c436ea6b
 // A folder with an entry can import only std, its own files and other folders that have entries.
 folder src/matching trusted
 folder src/registry trusted
+folder src/query trusted
 
 // All that this program may access. If its code needs more, stet check says what to add.
 limits src/main.stet
