@@ -19,6 +19,13 @@ fn HiddenNumber.unsealed(self) -> read FrameNumber { reveal @number }
 // This is for claims. Code can't call it.
 pub spec fn HiddenNumber.chars(self) -> [Char] { @unsealed().chars }
 
+// The only way to get the number out. package.stet lets no module but the storage call it.
+pub fn HiddenNumber.expose(self) -> Text {
+  var text = ""
+  for c in @unsealed().chars { text.push_char(c) }
+  text
+}
+
 pub fn HiddenNumber.equals(self, other: FrameNumber) -> Bool {
   claim result == (@chars() == other.chars)
 

@@ -15,13 +15,17 @@ pub table Refusal | message: Str {
   not_registered  | "no entry has that number and that case reference"
 }
 
+pub fn Entry.new(number: FrameNumber, reference: CaseReference) -> Entry {
+  Entry { number: HiddenNumber(number), reference }
+}
+
 fn Entry.is_for(self, number: FrameNumber, reference: CaseReference) -> Bool {
   claim result == (@number.chars() == number.chars and @reference == reference)
 
   @reference == reference and @number.equals(number)
 }
 
-pub fn Registry.new() -> Registry { Registry { entries: [] } }
+pub fn Registry.new(take entries: List<Entry> = []) -> Registry { Registry { entries } }
 
 pub fn Registry.has(self, number: FrameNumber, reference: CaseReference) -> Bool {
   @entries.any(entry => entry.is_for(number, reference))
@@ -33,7 +37,7 @@ pub fn Registry.add(edit self, number: FrameNumber, reference: CaseReference) {
   claim keeps_other_entries(old self, self, number, reference)
 
   if @has(number, reference) { return }
-  @entries.push(Entry { number: HiddenNumber(number), reference })
+  @entries.push(Entry(number, reference))
 }
 
 pub fn Registry.retire(edit self, number: FrameNumber, reference: CaseReference) {

@@ -1,0 +1,61 @@
+// Keeps the registry in a JSON file.
+import io
+import json { Json }
+import settings
+import system
+import ./matching/frame_number { FrameNumber }
+import ./registry/case_reference { CaseReference }
+import ./registry/registry { Entry, Registry }
+
+data SavedEntry { number: Text, reference: Text }
+data SavedRegistry { entries: List<SavedEntry> }
+
+SavedRegistry is Json { is_saved = true }
+
+// Damage carries no details, since the parser's message could quote a registered number.
+pub type Unusable = missing | damaged
+
+fn folder() -> Path { settings.path("FRAMECHECK_DATA") else "data" }
+
+pub fn file() -> Path { "{folder()}/registry.json" }
+
+// Starts an empty registry, unless there's one already. Returns true if it did.
+pub fn create_if_missing() -> Bool {
+  system.private_file_modes()
+  io.make_folders(folder())
+  var is_new = false
+  io.update(file(), contents => {
+    is_new = contents is none
+    if contents is some(saved) { copy saved } else { encode(Registry()) }
+  })
+
+  is_new
+}
+
+// Changes take turns, and each is saved whole or not at all.
+pub fn change<E>(apply: readonly fn(edit Registry) fails E) {
+  // Without its folder, `update` would fail before it could report the file as missing.
+  if not io.exists(file()) { fail Unusable.missing }
+  io.update(file(), contents => {
+    var registry = decode(contents else fail Unusable.missing)
+    apply(edit registry)
+    encode(registry)
+  })
+}
+
+fn decode(contents: [u8]) -> Registry {
+  saved = json.decode_saved<SavedRegistry>(contents) catch _ { fail Unusable.damaged }
+  Registry(saved.entries.map(entry => {
+    number = FrameNumber.read(entry.number) else fail Unusable.damaged
+    reference = CaseReference.read(entry.reference) else fail Unusable.damaged
+    Entry(number, reference)
+  }))
+}
+
+fn encode(registry: Registry) -> List<u8> {
+  entries = registry.entries.map(entry => {
+    SavedEntry { number: entry.number.expose(), reference: "{entry.reference}" }
+  })
+
+  json.encode(SavedRegistry { entries }).into_bytes()
+}
