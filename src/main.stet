@@ -4,13 +4,15 @@ import io
 import settings
 import system
 import ./matching/frame_number { FrameNumber }
+import ./query/query
 import ./registry/case_reference { CaseReference }
 import ./registry/registry { Refusal }
 import ./storage
 
 // Matches bicycle frame numbers against a hidden registry of stolen ones.
 type Command =
-  | registry(Change)  // for coordinators: add and retire entries
+  | check(number: cli.AnyText)  // say how well a number matches: exact, strong, weak or none
+  | registry(Change)            // for coordinators: add and retire entries
 
 type Change =
   | add(number: Text, Case)     // register a stolen bicycle
@@ -36,6 +38,13 @@ fn Case.read_reference(self) -> CaseReference {
   CaseReference.read(@reference) else fail BadArgument.reference
 }
 
+fn check_number(typed: FrameNumber) {
+  claim never uses files except [files.read]
+
+  answer = query.look_up(storage.load(), typed)
+  io.write_stdout(answer.report())
+}
+
 fn add(number: FrameNumber, reference: CaseReference) {
   // Saying so shows up a run from the wrong folder, whose entry no volunteer would ever match.
   if storage.create_if_missing() { Log.line("started a new registry in {storage.file()}") }
@@ -50,6 +59,7 @@ fn retire(number: FrameNumber, reference: CaseReference) {
 
 fn run(command: Command) {
   match command {
+    :check(number) => check_number(read_number(number.text()))
     :registry(:add(number, case)) => add(read_number(number), case.read_reference())
     :registry(:retire(number, case)) => retire(read_number(number), case.read_reference())
   }
@@ -59,8 +69,17 @@ fn report(exit_code: u8, message: Str) -> u8 {
   io.report(exit_code, "framecheck: {system.unquoted_line(message)}")
 }
 
+// The usual message repeats an unknown word, which may be a frame number in the wrong place.
+fn report_usage(error: cli.Error) -> u8 {
+  if error.reason is :unknown_command | :unknown_option {
+    return report(2, "unknown command or option; see framecheck --help")
+  }
+
+  cli.report(error)
+}
+
 fn main() -> u8 {
-  command = cli.read<Command>("framecheck") catch e { return cli.report(e) }
+  command = cli.read<Command>("framecheck") catch e { return report_usage(e) }
   run(command) catch e {
     return match e {
       Refusal(refusal) => report(1, refusal.message)

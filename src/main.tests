@@ -38,9 +38,30 @@ test "an entry can be added twice, and is retired once" with scenarios {
   })
 }
 
+test "a query gives each strength, and nothing once the entry is retired" with scenarios {
+  with_one_entry(() => {
+    expect run_command("check 'wtu 108-552c'") == printed("exact\ncase: MET-41\n")
+    expect run_command("check --WTU108552C") == printed("exact\ncase: MET-41\n")
+    expect run_command("check WTUIOB552C") == printed("strong\ncase: MET-41\n")
+    expect run_command("check WTU108553C") == printed("weak\n")
+    expect run_command("check GX77") == printed("none\n")
+
+    expect run_command("registry retire WTU108552C --case MET-41") == printed("retired\n")
+    expect run_command("check WTU108552C") == printed("none\n")
+  })
+}
+
+test "a mistyped query is refused without repeating the number" with scenarios {
+  with_one_entry(() => {
+    outcome = run_command(each("WTU108552C", "--WTU108552C", "check WTU 108552C", "check"))
+    expect outcome.exit_code == 2 and outcome.stdout == ""
+    expect not outcome.stderr.contains("WTU") and not outcome.stderr.contains("108")
+  })
+}
+
 test "a blank number or reference is refused" with scenarios {
   with_one_entry(() => {
-    expect run_command("registry add ' - ' --case MET-9")
+    expect run_command(each("check ' - '", "registry add ' - ' --case MET-9"))
       == failed(2, "a frame number needs more than spaces and dashes")
     expect run_command("registry add GX77 --case ' '")
       == failed(2, "a case reference has to be one line of printable text")
@@ -58,7 +79,8 @@ const damaged_files: List<Text> = [
 ]
 
 test "a damaged registry is reported, and is neither quoted nor overwritten" with scenarios {
-  command = each("registry add GX77 --case MET-9", "registry retire GX77 --case MET-9")
+  command =
+    each("check WTU108552C", "registry add GX77 --case MET-9", "registry retire GX77 --case MET-9")
   with_one_entry(
     () => for damaged in damaged_files {
       write_file(registry_file, damaged)
@@ -71,7 +93,7 @@ test "a damaged registry is reported, and is neither quoted nor overwritten" wit
 
 test "a missing registry isn't taken for an empty one" with scenarios {
   with_no_registry(() => {
-    expect run_command("registry retire GX77 --case MET-9")
+    expect run_command(each("check GX77", "registry retire GX77 --case MET-9"))
       == failed(3, "there's no registry; set FRAMECHECK_DATA to its folder")
   })
 }

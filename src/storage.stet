@@ -19,6 +19,11 @@ fn folder() -> Path { settings.path("FRAMECHECK_DATA") else "data" }
 
 pub fn file() -> Path { "{folder()}/registry.json" }
 
+// A missing registry is a failure, since an empty one would clear every stolen bicycle.
+pub fn load() -> Registry {
+  decode(io.read(file()) catch io.Error { reason: :missing, .. } { fail Unusable.missing })
+}
+
 // Starts an empty registry, unless there's one already. Returns true if it did.
 pub fn create_if_missing() -> Bool {
   system.private_file_modes()

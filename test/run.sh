@@ -13,4 +13,7 @@ expect_output() {
 
 expect_output registered registry add "WTU 108-552C" --case MET-41
 ls -l stolen/registry.json | grep -q '^-rw-------' || { echo "the registry isn't private"; exit 1; }
+expect_output "strong
+case: MET-41" check WTU1O8552C
 expect_output retired registry retire wtu108552c --case MET-41
+expect_output none check WTU108552C
