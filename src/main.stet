@@ -82,7 +82,7 @@ fn main() -> u8 {
   command = cli.read<Command>("framecheck") catch e { return report_usage(e) }
   run(command) catch e {
     return match e {
-      Refusal(refusal) => report(1, refusal.message)
+      Refusal(refusal) => report(1, refusal.message())
       BadArgument(argument) => report(2, argument.message)
       settings.Invalid(invalid) => report(2, "{invalid}")
       storage.Unusable(:missing) =>

@@ -59,6 +59,14 @@ test "a mistyped query is refused without repeating the number" with scenarios {
   })
 }
 
+test "a reference that gives a number away is refused" with scenarios {
+  with_one_entry(() => {
+    expect run_command("registry add GX7712 --case bike-7712")
+      == failed(1, "that case reference would give a frame number away; choose another")
+    expect read_file(registry_file) == one_entry
+  })
+}
+
 test "a blank number or reference is refused" with scenarios {
   with_one_entry(() => {
     expect run_command(each("check ' - '", "registry add ' - ' --case MET-9"))

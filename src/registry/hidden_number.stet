@@ -2,7 +2,12 @@
 pub module
 
 import /src/matching/distance { cheapest_edits, distance }
-import /src/matching/frame_number { FrameNumber }
+import /src/matching/frame_number { FrameNumber, normalize }
+import ./case_reference { CaseReference }
+
+// Less than this turns up in a case reference by chance.
+const shortest_telling_part = 4
+const shortest_telling_number = 6
 
 sealed Sealed
 
@@ -36,4 +41,29 @@ pub fn HiddenNumber.distance_to(self, other: FrameNumber) -> Int {
   claim result == cheapest_edits(@chars(), other.chars)
 
   distance(@unsealed(), other)
+}
+
+pub fn HiddenNumber.has_part_in(self, reference: CaseReference) -> Bool {
+  chars = @unsealed().chars
+  share_a_run(chars, normalize(Str(reference)), min(shortest_telling_part, chars.size))
+}
+
+pub fn HiddenNumber.is_whole_in(self, reference: CaseReference) -> Bool {
+  chars = @unsealed().chars
+  chars.size >= shortest_telling_number
+    and share_a_run(chars, normalize(Str(reference)), chars.size)
+}
+
+fn share_a_run(a: [Char], b: [Char], length: Size) -> Bool {
+  claim result == any i in 0..=a.size - length {
+    any j in 0..=b.size - length { a[i..i + length] == b[j..j + length] }
+  }
+
+  for i in 0..=a.size - length {
+    for j in 0..=b.size - length {
+      if a[i..i + length] == b[j..j + length] { return true }
+    }
+  }
+
+  false
 }

@@ -11,8 +11,16 @@ pub type Entry { pub readonly number: HiddenNumber, pub readonly reference: Case
 
 pub type Registry { pub readonly entries: List<Entry> }
 
-pub table Refusal | message: Str {
-  not_registered  | "no entry has that number and that case reference"
+pub type Refusal = not_registered | telling_reference | given_away_by(CaseReference)
+
+pub fn Refusal.message(self) -> Text {
+  match self {
+    :not_registered => "no entry has that number and that case reference"
+    :telling_reference => "that case reference would give a frame number away; choose another"
+    :given_away_by(reference) => {
+      "the case reference {reference} would give that number away; replace it first"
+    }
+  }
 }
 
 pub fn Entry.new(number: FrameNumber, reference: CaseReference) -> Entry {
@@ -25,19 +33,47 @@ fn Entry.is_for(self, number: FrameNumber, reference: CaseReference) -> Bool {
   @reference == reference and @number.equals(number)
 }
 
+// A reference is held to a stricter rule for its own entry, because it's shown beside that entry's
+// matches. Across a large registry, any four digits are part of some number.
+fn Entry.is_given_away_by(self, reference: CaseReference) -> Bool {
+  if reference == @reference {
+    @number.has_part_in(reference)
+  } else {
+    @number.is_whole_in(reference)
+  }
+}
+
 pub fn Registry.new(take entries: List<Entry> = []) -> Registry { Registry { entries } }
 
 pub fn Registry.has(self, number: FrameNumber, reference: CaseReference) -> Bool {
   @entries.any(entry => entry.is_for(number, reference))
 }
 
+pub fn Registry.is_safe_to_show(self, reference: CaseReference) -> Bool {
+  @entries.all(entry => not entry.is_given_away_by(reference))
+}
+
+spec fn Registry.is_discreet(self) -> Bool {
+  every entry in @entries { @is_safe_to_show(entry.reference) }
+}
+
 // Adding an entry that's already there changes nothing.
 pub fn Registry.add(edit self, number: FrameNumber, reference: CaseReference) {
-  claim @has(number, reference)
+  claim succeeds == @has(number, reference)
   claim keeps_other_entries(old self, self, number, reference)
+  claim if (old self).is_discreet() { @is_discreet() }
 
   if @has(number, reference) { return }
-  @entries.push(Entry(number, reference))
+  added = Entry(number, reference)
+  if added.is_given_away_by(reference) or not @is_safe_to_show(reference) {
+    fail Refusal.telling_reference
+  }
+
+  if @entries.first_where(entry => added.is_given_away_by(entry.reference)) is some(other) {
+    fail Refusal.given_away_by(other.reference)
+  }
+
+  @entries.push(added)
 }
 
 pub fn Registry.retire(edit self, number: FrameNumber, reference: CaseReference) {

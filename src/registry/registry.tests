@@ -20,3 +20,24 @@ test "a near miss retires nothing" {
   expect registry.retire(number_of(number), reference_of(reference)) fails :not_registered
   expect registry.entries.size == 1
 }
+
+test "a reference can't hold four characters in a row of its own number" {
+  reference = each("WTU108552C", "case wtu1", "27/8-55 2", "552c")
+  expect registry_of([("WTU108552C", reference)]) fails :telling_reference
+}
+
+expect registry_of([("WTU108552C", "WTU/108/552")]).entries.size == 1
+expect registry_of([("77", "MET-177")]) fails :telling_reference
+
+test "a reference can't hold another entry's number, whichever is added first" {
+  bicycle = ("GX7712", "MET-1")
+  neighbor = ("WTU108552C", "with gx-7712")
+
+  expect registry_of([bicycle, neighbor]) fails :telling_reference
+  expect registry_of([neighbor, bicycle]) fails :given_away_by("with gx-7712")
+}
+
+test "a chance likeness to another entry's number is allowed" {
+  expect registry_of([(each("20270", "A2027004"), "MET-1"), ("GX77", "2027-0041")]).entries.size
+    == 2
+}
