@@ -67,6 +67,16 @@ test "a reference that gives a number away is refused" with scenarios {
   })
 }
 
+test "a telling reference in a hand-written registry is withheld" with scenarios {
+  with_one_entry(() => {
+    write_file(registry_file, one_entry.replace("MET-41", "bike 108552"))
+    expect run_command("check WTU1O8552C")
+      == printed("strong\na case reference is withheld; ask a coordinator\n")
+    expect run_command("check WTU108553C") == printed("weak\n")
+    expect run_command("registry retire WTU108552C --case 'bike 108552'") == printed("retired\n")
+  })
+}
+
 test "a blank number or reference is refused" with scenarios {
   with_one_entry(() => {
     expect run_command(each("check ' - '", "registry add ' - ' --case MET-9"))

@@ -8,7 +8,11 @@ import /src/registry/case_reference { CaseReference }
 import /src/registry/registry { Entry, Registry }
 
 // This leaves out the typed number, because on an exact match that's the registered one.
-pub data Answer { strength: Strength, references: List<CaseReference> = [] }
+pub data Answer {
+  strength: Strength,
+  references: List<CaseReference> = [],
+  is_any_withheld: Bool = false,
+}
 
 spec fn distance_of(entry: Entry, typed: FrameNumber) -> Int {
   cheapest_edits(entry.number.chars(), typed.chars)
@@ -30,13 +34,25 @@ pub fn look_up(registry: Registry, typed: FrameNumber) -> Answer {
   // A strong or exact match names the cases of the nearest entries, and nothing else names a case.
   claim every entry in registry.entries {
     if result.strength.names_case and is_nearest(entry, registry, typed) {
-      result.references.has(entry.reference)
+      if registry.is_safe_to_show(entry.reference) {
+        result.references.has(entry.reference)
+      } else {
+        result.is_any_withheld
+      }
     }
   }
 
   claim every reference in result.references {
     result.strength.names_case and any entry in registry.entries {
       entry.reference == reference and is_nearest(entry, registry, typed)
+    }
+  }
+
+  // `Registry.add` refuses a telling reference, but a file that was written by hand may have one.
+  claim every reference in result.references { registry.is_safe_to_show(reference) }
+  claim if result.is_any_withheld {
+    result.strength.names_case and any entry in registry.entries {
+      is_nearest(entry, registry, typed) and not registry.is_safe_to_show(entry.reference)
     }
   }
 
@@ -55,7 +71,12 @@ pub fn look_up(registry: Registry, typed: FrameNumber) -> Answer {
   if not answer.strength.names_case { return answer }
 
   for at, entry in registry.entries {
-    if distances[at] == smallest { answer.references.push_unique(entry.reference) }
+    if distances[at] != smallest { continue }
+    if registry.is_safe_to_show(entry.reference) {
+      answer.references.push_unique(entry.reference)
+    } else {
+      answer.is_any_withheld = true
+    }
   }
 
   answer
@@ -64,5 +85,9 @@ pub fn look_up(registry: Registry, typed: FrameNumber) -> Answer {
 pub fn Answer.report(self) -> Text {
   var report = "{@strength.label}\n"
   for reference in @references { report.add("case: {reference}\n") }
+  if @is_any_withheld {
+    report.add("a case reference is withheld; ask a coordinator\n")
+  }
+
   report
 }
