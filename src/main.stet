@@ -46,9 +46,10 @@ fn check_number(typed: FrameNumber) {
 }
 
 fn add(number: FrameNumber, reference: CaseReference) {
+  is_new = storage.start_or_change((edit registry) => registry.add(number, reference))
+
   // Saying so shows up a run from the wrong folder, whose entry no volunteer would ever match.
-  if storage.create_if_missing() { Log.line("started a new registry in {storage.file()}") }
-  storage.change((edit registry) => registry.add(number, reference))
+  if is_new { Log.line("started a new registry in {storage.file()}") }
   Console.print("registered")
 }
 

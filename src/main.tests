@@ -1,5 +1,7 @@
 // These tests run the real main on a simulated machine.
-import server/scenarios { CommandResult, read_file, run_command, write_file }
+import server/scenarios {
+  CommandResult, check_all_or_nothing, check_concurrent, read_file, run_command, write_file,
+}
 
 const registry_file = "data/registry.json"
 const one_entry = `{"entries":[{"number":"WTU108552C","reference":"MET-41"}]}`
@@ -114,4 +116,35 @@ test "a missing registry isn't taken for an empty one" with scenarios {
     expect run_command(each("check GX77", "registry retire GX77 --case MET-9"))
       == failed(3, "there's no registry; set FRAMECHECK_DATA to its folder")
   })
+}
+
+table Concurrent | arguments: Str {
+  check          | "check GX77"
+  check_old      | "check WTU108552C"
+  add            | "registry add GX77 --case MET-9"
+  add_another    | "registry add GX77 --case MET-10"
+  retire         | "registry retire WTU108552C --case MET-41"
+}
+
+const reads: List<Text> = ["check GX77", "check WTU108552C"]
+
+test "two commands at once act as if one ran after the other" with scenarios {
+  first = each(Concurrent.all)
+  second = each(Concurrent.all)
+  with_one_entry(() => check_concurrent(first.arguments, second.arguments, reads))
+}
+
+test "two coordinators who start the registry at once both keep their entry" with scenarios {
+  with_no_registry(() => {
+    check_concurrent(Concurrent.add.arguments, Concurrent.add_another.arguments, reads)
+  })
+}
+
+test "whatever fails, a change is saved whole or not at all" with scenarios {
+  command = each(Concurrent.add, Concurrent.retire)
+  with_one_entry(() => check_all_or_nothing(command.arguments, reads: reads))
+}
+
+test "whatever fails, the first entry is saved or there's still no registry" with scenarios {
+  with_no_registry(() => check_all_or_nothing(Concurrent.add.arguments, reads: reads))
 }

@@ -24,19 +24,6 @@ pub fn load() -> Registry {
   decode(io.read(file()) catch io.Error { reason: :missing, .. } { fail Unusable.missing })
 }
 
-// Starts an empty registry, unless there's one already. Returns true if it did.
-pub fn create_if_missing() -> Bool {
-  system.private_file_modes()
-  io.make_folders(folder())
-  var is_new = false
-  io.update(file(), contents => {
-    is_new = contents is none
-    if contents is some(saved) { copy saved } else { encode(Registry()) }
-  })
-
-  is_new
-}
-
 // Changes take turns, and each is saved whole or not at all.
 pub fn change<E>(apply: readonly fn(edit Registry) fails E) {
   // Without its folder, `update` would fail before it could report the file as missing.
@@ -46,6 +33,22 @@ pub fn change<E>(apply: readonly fn(edit Registry) fails E) {
     apply(edit registry)
     encode(registry)
   })
+}
+
+// Like `change`, but starts a registry if there's none, and returns true if it did. That takes just
+// one save, so that a crash can't leave an empty registry behind.
+pub fn start_or_change<E>(apply: readonly fn(edit Registry) fails E) -> Bool {
+  system.private_file_modes()
+  io.make_folders(folder())
+  var is_new = false
+  io.update(file(), contents => {
+    is_new = contents is none
+    var registry = if contents is some(saved) { decode(saved) } else { Registry() }
+    apply(edit registry)
+    encode(registry)
+  })
+
+  is_new
 }
 
 fn decode(contents: [u8]) -> Registry {
