@@ -1,0 +1,91 @@
+#!/usr/bin/env python3
+"""Compares the built program, $PROGRAM, with a model of README.md, and tries a large registry."""
+import functools
+import json
+import os
+import random
+import subprocess
+
+LOOK_ALIKES = "0O 0D 0Q 08 1I 1L 17 2Z 38 4A 5S 56 6G 68 7T 8B CG EF IL MN OD OQ PR UV".split()
+ALPHABET = "0123456789ABCDEFGHIJKLMNOPQRSTUVWXYZ"
+rng = random.Random(1)
+
+
+def run(*arguments):
+    done = subprocess.run([os.environ["PROGRAM"], *arguments], capture_output=True, text=True)
+    return done.returncode, done.stdout, done.stderr
+
+
+def write_registry(entries):
+    os.makedirs("data", exist_ok=True)
+    with open("data/registry.json", "w") as file:
+        json.dump({"entries": [{"number": n, "reference": r} for n, r in entries]}, file)
+
+
+def look_alike(a, b):
+    return a + b in LOOK_ALIKES or b + a in LOOK_ALIKES
+
+
+@functools.cache
+def distance(a, b):
+    if not a or not b:
+        return 4 * len(a + b)
+    cost = 0 if a[0] == b[0] else 1 if look_alike(a[0], b[0]) else 4
+    return min(distance(a[1:], b[1:]) + cost, distance(a[1:], b) + 4, distance(a, b[1:]) + 4)
+
+
+def expected_answer(entries, typed):
+    typed = typed.upper().replace(" ", "").replace("-", "")
+    smallest = min(distance(number, typed) for number, _ in entries)
+    if smallest > 3:
+        return "weak\n" if smallest <= 8 else "none\n"
+    cases = [f"case: {case}\n" for number, case in entries if distance(number, typed) == smallest]
+    return ("strong\n" if smallest else "exact\n") + "".join(dict.fromkeys(cases))
+
+
+def misread(number):
+    """Makes up to four mistakes, most of them likely ones."""
+    chars = list(number)
+    for _ in range(rng.randrange(5)):
+        at = rng.randrange(len(chars))
+        alike = [c for c in ALPHABET if look_alike(c, chars[at][-1:])]
+        other = rng.choice(ALPHABET)
+        chars[at] = rng.choice(alike * 3 + ["", other, chars[at] + other])
+    return "".join(rng.choice([c, c.lower(), c + " ", c + "-"]) for c in chars)
+
+
+def compare(entries, typed):
+    answer = run("check", typed)
+    assert answer == (0, expected_answer(entries, typed), ""), (typed, answer)
+    return answer[1].split()[0]
+
+
+def test_every_pair_of_characters():
+    entries = [(c, f"#{'#' * at}") for at, c in enumerate(ALPHABET)]
+    for typed in ALPHABET:
+        others = [entry for entry in entries if entry[0] != typed]
+        write_registry(others)
+        compare(others, typed)
+
+
+def test_misread_numbers():
+    numbers = ["".join(rng.choices("0O8B1I7X", k=rng.randint(5, 7))) for _ in range(60)]
+    entries = [(number, f"MET/{at % 40}") for at, number in enumerate(numbers)]
+    write_registry(entries)
+    strengths = {compare(entries, misread(rng.choice(numbers))) for _ in range(300)}
+    assert strengths == {"exact", "strong", "weak", "none"}, strengths
+
+
+def test_large_registry():
+    write_registry((f"WTU{at:06}C", f"MET/{at // 1000}/{at % 1000}") for at in range(100_000))
+    assert run("check", "WTUO99999C") == (0, "strong\ncase: MET/99/999\n", "")
+    assert run("registry", "add", "GX7712", "--case", "KENT/5") == (0, "registered\n", "")
+    assert run("check", "gx 7712") == (0, "exact\ncase: KENT/5\n", "")
+    assert run("registry", "retire", "GX7712", "--case", "KENT/5") == (0, "retired\n", "")
+    assert run("check", "gx 7712") == (0, "none\n", "")
+
+
+os.environ["FRAMECHECK_DATA"] = "data"
+test_every_pair_of_characters()
+test_misread_numbers()
+test_large_registry()
