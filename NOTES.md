@@ -26,3 +26,20 @@
 6. I'm never told "none" because the registry couldn't be read.
 7. An entry stays in the registry until a coordinator retires that very entry, whatever crashes and
    whoever else is working. After that it matches nothing.
+
+## Other rules
+- A frame number may hold any characters, but needs one that isn't a space or a dash. Case, spaces
+  and dashes are Unicode's. Other marks, such as `/` and `.`, count as characters.
+- An entry is a number and a case reference together. A number may be in several cases, and a case
+  may have several numbers. `retire` needs both, and a near miss retires nothing.
+- A case reference is one printable line. It's trimmed, and otherwise compared exactly.
+- Adding an entry that's already there succeeds and changes nothing. Retiring one that isn't there
+  is refused. A retired entry is erased.
+- If several entries are equally near, each of their cases is named once, oldest entry first.
+- `add` refuses a reference that gives a number away, and a number that another entry's reference
+  gives away. To register that number, first add the other entry under a new reference, and retire
+  its old one.
+- If such a reference was put in the file by hand, `check` still gives the strength, and says that
+  a reference is withheld.
+- Only `add` starts a registry. No command overwrites a damaged one.
+- No answer or error repeats the number that was typed.
