@@ -27,15 +27,15 @@ pub fn distance(first: FrameNumber, second: FrameNumber) -> Int {
   // row[j] is the distance from the part of a that's done to b[..j].
   var row = List.filled_by(b.size + 1, j => edit_cost * j)
   for i in 0..a.size {
-    invariant row.size == b.size + 1
     invariant every j in 0..=b.size { row[j] == cheapest_edits(a[..i], b[..j]) }
 
     var diagonal = row[0]
     row[0] += edit_cost
     for j in 0..b.size {
-      invariant row.size == b.size + 1
       invariant diagonal == cheapest_edits(a[..i], b[..j])
       invariant every k in 0..=j { row[k] == cheapest_edits(a[..i + 1], b[..k]) }
+
+      // The row is rewritten in place, so past j it still holds the one before.
       invariant every k in j + 1..=b.size { row[k] == cheapest_edits(a[..i], b[..k]) }
 
       substituted = diagonal + substitution_cost(a[i], b[j])
