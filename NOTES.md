@@ -42,4 +42,4 @@
 - If such a reference was put in the file by hand, `check` still gives the strength, and says that
   a reference is withheld.
 - Only `add` starts a registry. No command overwrites a damaged one.
-- No answer or error repeats the number that was typed.
+- `check` never repeats the number that was typed, in an answer or in an error.
