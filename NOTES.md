@@ -30,6 +30,8 @@
 ## Other rules
 - A frame number may hold any characters, but needs one that isn't a space or a dash. Case, spaces
   and dashes are Unicode's. Other marks, such as `/` and `.`, count as characters.
+- Case goes letter by letter, in no particular language. So `ß` isn't `SS`, and Turkish `ı` is read
+  as `I` while `İ` is a letter of its own.
 - An entry is a number and a case reference together. A number may be in several cases, and a case
   may have several numbers. `retire` needs both, and a near miss retires nothing.
 - A case reference is one printable line. It's trimmed, and otherwise compared exactly.

@@ -3,6 +3,7 @@ pub module
 
 import ./costs { edit_cost, substitution_cost }
 import ./frame_number { FrameNumber }
+import ./spelling { is_respelling, only_respellings_are_equal }
 
 // The cost of the cheapest series of substitutions, insertions and deletions that turns a into b.
 pub spec fn cheapest_edits(a: [Char], b: [Char]) -> Int {
@@ -53,4 +54,27 @@ pub proof fn zero_only_if_equal(a: [Char], b: [Char]) {
 
 pub proof fn is_symmetric(a: [Char], b: [Char]) {
   claim cheapest_edits(a, b) == cheapest_edits(b, a)
+}
+
+// The distance between two numbers as they were typed, or none if either is blank.
+fn typed_distance(a: Str, b: Str) -> Int? {
+  distance(try FrameNumber.read(a), try FrameNumber.read(b))
+}
+
+// Case, spaces and dashes never change a distance.
+pub proof fn spelling_is_ignored(typed: Str, respelled: Str, other: Str) {
+  require is_respelling(typed, respelled)
+
+  claim typed_distance(typed, other) == typed_distance(respelled, other)
+  claim typed_distance(other, typed) == typed_distance(other, respelled)
+
+  only_respellings_are_equal(typed, respelled)
+}
+
+// Every other character counts.
+pub proof fn zero_only_if_respelled(a: Str, b: Str) {
+  claim if typed_distance(a, b) is some(found) { (found == 0) == is_respelling(a, b) }
+
+  only_respellings_are_equal(a, b)
+  zero_only_if_equal(spelling.normal_form(a), spelling.normal_form(b))
 }

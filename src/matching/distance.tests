@@ -1,8 +1,4 @@
-fn between(a: Str, b: Str) -> Int {
-  first = FrameNumber.read(a) else panic("a test's number is blank")
-  second = FrameNumber.read(b) else panic("a test's number is blank")
-  distance(first, second)
-}
+fn between(a: Str, b: Str) -> Int { typed_distance(a, b) else panic("a test's number is blank") }
 
 expect between("wtu 123-456", "WTU123456") == 0
 expect between("WTU108", "WTUIOB") == 3

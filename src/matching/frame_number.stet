@@ -2,6 +2,7 @@
 pub module
 
 import unicode
+import ./spelling { capital, is_space_or_dash, normal_form }
 
 // The minus sign, the soft hyphen, and two spaces of no width.
 const other_separators = ['\u{2212}', '\u{ad}', '\u{200b}', '\u{feff}']
@@ -11,21 +12,29 @@ pub type FrameNumber { pub readonly chars: List<Char> }
 
 // Returns none if there's nothing but spaces and dashes.
 pub fn FrameNumber.read(written: Str) -> FrameNumber? {
-  claim (result is none) == normalize(written).is_empty()
-  claim if result is some(number) { number.chars == normalize(written) }
+  claim (result is none) == normal_form(written).is_empty()
+  claim if result is some(number) { number.chars == normal_form(written) }
 
   chars = normalize(written)
   if chars.is_empty() { none } else { FrameNumber { chars } }
 }
 
 pub fn normalize(written: Str) -> List<Char> {
+  claim result == normal_form(written)
+
   written.char_list().filter(c => not is_separator(c)).map(c => upper_case(c))
 }
 
 // Folding first brings together the letters that have two capitals, such as K and the kelvin sign.
-fn upper_case(c: Char) -> Char { unicode.upper_char(unicode.fold_char(c)) }
+fn upper_case(c: Char) -> Char {
+  claim result == capital(c)
+
+  unicode.upper_char(unicode.fold_char(c))
+}
 
 // A number that's pasted from a report often has typographic spaces and dashes.
 fn is_separator(c: Char) -> Bool {
+  claim result == is_space_or_dash(c)
+
   c.is_space() or unicode.category(c) is :dash_punctuation or other_separators.has(c)
 }
