@@ -5,6 +5,7 @@ import /src/matching/distance { cheapest_edits, zero_only_if_equal }
 import /src/matching/frame_number { FrameNumber }
 import /src/matching/strength { Strength }
 import /src/registry/case_reference { CaseReference }
+import /src/registry/disclosure { spells_out }
 import /src/registry/registry { Entry, Registry }
 
 // This leaves out the typed number, because on an exact match that's the registered one.
@@ -53,6 +54,15 @@ pub fn look_up(registry: Registry, typed: FrameNumber) -> Answer {
   claim if result.is_any_withheld {
     result.strength.names_case and any entry in registry.entries {
       is_nearest(entry, registry, typed) and not registry.is_safe_to_show(entry.reference)
+    }
+  }
+
+  // No case that's named spells out its own number, or any other of six characters or more.
+  claim every reference in result.references {
+    every entry in registry.entries {
+      if entry.reference == reference or entry.number.chars().size >= 6 {
+        not spells_out(reference, entry.number.chars())
+      }
     }
   }
 

@@ -4,6 +4,7 @@ pub module
 import /src/matching/distance { cheapest_edits, distance }
 import /src/matching/frame_number { FrameNumber, normalize }
 import ./case_reference { CaseReference }
+import ./disclosure { gives_away_other, gives_away_own }
 
 // Less than this turns up in a case reference by chance.
 const shortest_telling_part = 4
@@ -44,11 +45,15 @@ pub fn HiddenNumber.distance_to(self, other: FrameNumber) -> Int {
 }
 
 pub fn HiddenNumber.has_part_in(self, reference: CaseReference) -> Bool {
+  claim result == gives_away_own(reference, @chars())
+
   chars = @unsealed().chars
   share_a_run(chars, normalize(Str(reference)), min(shortest_telling_part, chars.size))
 }
 
 pub fn HiddenNumber.is_whole_in(self, reference: CaseReference) -> Bool {
+  claim result == gives_away_other(reference, @chars())
+
   chars = @unsealed().chars
   chars.size >= shortest_telling_number
     and share_a_run(chars, normalize(Str(reference)), chars.size)

@@ -3,6 +3,7 @@ pub module
 
 import /src/matching/frame_number { FrameNumber }
 import ./case_reference { CaseReference }
+import ./disclosure { gives_away_other, gives_away_own }
 import ./hidden_number { HiddenNumber }
 
 // Makers reuse each other's numbers, and one theft can take several bicycles. So it takes both
@@ -36,6 +37,8 @@ fn Entry.is_for(self, number: FrameNumber, reference: CaseReference) -> Bool {
 // A reference is held to a stricter rule for its own entry, because it's shown beside that entry's
 // matches. Across a large registry, any four digits are part of some number.
 fn Entry.is_given_away_by(self, reference: CaseReference) -> Bool {
+  claim result == gives_away(reference, @number.chars(), @reference)
+
   if reference == @reference {
     @number.has_part_in(reference)
   } else {
@@ -50,11 +53,25 @@ pub fn Registry.has(self, number: FrameNumber, reference: CaseReference) -> Bool
 }
 
 pub fn Registry.is_safe_to_show(self, reference: CaseReference) -> Bool {
+  claim result == not @is_given_away_by(reference)
+
   @entries.all(entry => not entry.is_given_away_by(reference))
 }
 
+spec fn gives_away(reference: CaseReference, number: [Char], own: CaseReference) -> Bool {
+  if reference == own {
+    gives_away_own(reference, number)
+  } else {
+    gives_away_other(reference, number)
+  }
+}
+
+pub spec fn Registry.is_given_away_by(self, reference: CaseReference) -> Bool {
+  any entry in @entries { gives_away(reference, entry.number.chars(), entry.reference) }
+}
+
 spec fn Registry.is_discreet(self) -> Bool {
-  every entry in @entries { @is_safe_to_show(entry.reference) }
+  every entry in @entries { not @is_given_away_by(entry.reference) }
 }
 
 // Adding an entry that's already there changes nothing.

@@ -41,3 +41,8 @@ test "a chance likeness to another entry's number is allowed" {
   expect registry_of([(each("20270", "A2027004"), "MET-1"), ("GX77", "2027-0041")]).entries.size
     == 2
 }
+
+test "another entry's number is telling from six characters on, wherever it stands" {
+  reference = each("202700", "x 2027-00", "202700/x")
+  expect registry_of([("202700", "MET-1"), ("GX77", reference)]) fails :telling_reference
+}
