@@ -69,6 +69,18 @@ test "a reference that gives a number away is refused" with scenarios {
   })
 }
 
+test "a number that a reference gives away is accepted once that's replaced" with scenarios {
+  with_one_entry(() => {
+    expect run_command("registry add GX77 --case 'with AB1234'") == printed("registered\n")
+    expect run_command("registry add AB1234 --case MET-9")
+      == failed(1, "the case reference with AB1234 would give that number away; replace it first")
+
+    expect run_command("registry add GX77 --case MET-9") == printed("registered\n")
+    expect run_command("registry retire GX77 --case 'with AB1234'") == printed("retired\n")
+    expect run_command("registry add AB1234 --case MET-9") == printed("registered\n")
+  })
+}
+
 test "a telling reference in a hand-written registry is withheld" with scenarios {
   with_one_entry(() => {
     write_file(registry_file, one_entry.replace("MET-41", "bike 108552"))

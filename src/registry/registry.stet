@@ -25,6 +25,8 @@ pub fn Refusal.message(self) -> Text {
 }
 
 pub fn Entry.new(number: FrameNumber, reference: CaseReference) -> Entry {
+  claim result.number.chars() == number.chars and result.reference == reference
+
   Entry { number: HiddenNumber(number), reference }
 }
 
@@ -49,6 +51,10 @@ fn Entry.is_given_away_by(self, reference: CaseReference) -> Bool {
 pub fn Registry.new(take entries: List<Entry> = []) -> Registry { Registry { entries } }
 
 pub fn Registry.has(self, number: FrameNumber, reference: CaseReference) -> Bool {
+  claim result == any entry in @entries {
+    entry.number.chars() == number.chars and entry.reference == reference
+  }
+
   @entries.any(entry => entry.is_for(number, reference))
 }
 
@@ -80,6 +86,31 @@ pub fn Registry.add(edit self, number: FrameNumber, reference: CaseReference) {
   claim keeps_other_entries(old self, self, number, reference)
   claim if (old self).is_discreet() { @is_discreet() }
 
+  // A new entry is refused just when its reference gives a number away, or its number is given
+  // away.
+  spec is_new = not (old self).has(number, reference)
+  spec is_telling =
+    gives_away_own(reference, number.chars) or (old self).is_given_away_by(reference)
+  claim fails
+    == (is_new
+      and (is_telling
+        or any entry in old @entries { gives_away(entry.reference, number.chars, reference) }))
+
+  // The refusal says which reference has to change.
+  claim (fails Refusal.telling_reference) == (is_new and is_telling)
+  claim never (fails Refusal.not_registered)
+  claim if fails Refusal.given_away_by(other) {
+    gives_away(other, number.chars, reference)
+      and (old @entries).any(entry => entry.reference == other)
+  }
+
+  // A new entry goes last, and otherwise nothing changes.
+  claim if succeeds and is_new {
+    identical(@entries, old @entries + [Entry(number, reference)])
+  } else {
+    identical(self, old self)
+  }
+
   if @has(number, reference) { return }
   added = Entry(number, reference)
   if added.is_given_away_by(reference) or not @is_safe_to_show(reference) {
@@ -97,6 +128,7 @@ pub fn Registry.retire(edit self, number: FrameNumber, reference: CaseReference)
   claim succeeds == (old self).has(number, reference)
   claim not @has(number, reference)
   claim keeps_other_entries(old self, self, number, reference)
+  claim if (old self).is_discreet() { @is_discreet() }
 
   if not @has(number, reference) { fail Refusal.not_registered }
   @entries.retain(entry => not entry.is_for(number, reference))
