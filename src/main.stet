@@ -4,6 +4,7 @@ import io
 import settings
 import system
 import ./matching/frame_number { FrameNumber }
+import ./query/findings { expected_output }
 import ./query/query
 import ./registry/case_reference { CaseReference }
 import ./registry/registry { Refusal }
@@ -40,6 +41,16 @@ fn Case.read_reference(self) -> CaseReference {
 
 fn check_number(typed: FrameNumber) {
   claim never uses files except [files.read]
+  claim never uses Log
+
+  // It prints the answer for the registry that it loaded, and nothing else, even if it then fails.
+  claim never uses Stdout except [io.write_stdout]
+  claim io.write_stdout.calls.size <= 1
+  claim before io.write_stdout(output) {
+    any storage.load() returned registry { output == expected_output(registry, typed) }
+  }
+
+  claim if succeeds { io.write_stdout returned _ }
 
   answer = query.look_up(storage.load(), typed)
   io.write_stdout(answer.report())

@@ -53,6 +53,41 @@ test "a query gives each strength, and nothing once the entry is retired" with s
   })
 }
 
+// Each registry holds these numbers, under the cases MET-41, MET-42 and so on.
+fn write_registry(numbers: [Str]) {
+  var entries = List<Text>()
+  for at, number in numbers {
+    entries.push("\{\"number\":\"{number}\",\"reference\":\"MET-{41 + at}\"}")
+  }
+
+  write_file(registry_file, "\{\"entries\":[{entries.join(",")}]}")
+}
+
+fn expect_same_outcome(registries: [List<Str>], outcome: CommandResult) {
+  for numbers in registries {
+    write_registry(numbers)
+    expect run_command("check WTU108552C") == outcome
+  }
+}
+
+test "a query can't tell apart registries that give the same strength and cases" with scenarios {
+  with_one_entry(() => {
+    expect_same_outcome(
+      [["WTU108552C"], ["WTU108552C", "WTU1O8552C"], ["WTU108552C", "GX77", "GX78"]],
+      printed("exact\ncase: MET-41\n"),
+    )
+    expect_same_outcome(
+      [["WTU1O8552C"], ["WTU10855ZC"], ["W7VI08552C"], ["WTU108552G", "WTUIO8552C", "GX77"]],
+      printed("strong\ncase: MET-41\n"),
+    )
+    expect_same_outcome(
+      [["WTU108553C"], ["WTU10855"], ["WTUIOBS52C"], ["GX77", "XWTU108552C", "WTU108552CX"]],
+      printed("weak\n"),
+    )
+    expect_same_outcome([[], ["GX77"], ["WTU1O855", "WTU108"]], printed("none\n"))
+  })
+}
+
 test "a mistyped query is refused without repeating the number" with scenarios {
   with_one_entry(() => {
     outcome = run_command(each("WTU108552C", "--WTU108552C", "check WTU 108552C", "check"))

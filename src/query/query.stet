@@ -1,12 +1,16 @@
 // What a volunteer learns about a frame number.
 pub module
 
-import /src/matching/distance { cheapest_edits, zero_only_if_equal }
+import /src/matching/distance { zero_only_if_equal }
 import /src/matching/frame_number { FrameNumber }
 import /src/matching/strength { Strength }
 import /src/registry/case_reference { CaseReference }
 import /src/registry/disclosure { spells_out }
-import /src/registry/registry { Entry, Registry }
+import /src/registry/registry { Registry }
+import ./findings {
+  cases_among, cases_to_show, distance_of, expected_output, is_case_withheld, is_hit, is_nearest,
+  printout, strength_found,
+}
 
 // This leaves out the typed number, because on an exact match that's the registered one.
 pub data Answer {
@@ -15,15 +19,12 @@ pub data Answer {
   is_any_withheld: Bool = false,
 }
 
-spec fn distance_of(entry: Entry, typed: FrameNumber) -> Int {
-  cheapest_edits(entry.number.chars(), typed.chars)
-}
-
-spec fn is_nearest(entry: Entry, registry: Registry, typed: FrameNumber) -> Bool {
-  every other in registry.entries { distance_of(entry, typed) <= distance_of(other, typed) }
-}
-
 pub fn look_up(registry: Registry, typed: FrameNumber) -> Answer {
+  // The answer is just what a volunteer may learn.
+  claim result.strength == strength_found(registry, typed)
+  claim result.references == cases_to_show(registry, typed)
+  claim result.is_any_withheld == is_case_withheld(registry, typed)
+
   // The strength depends only on the smallest distance.
   claim if registry.entries.is_empty() { result.strength == :no_match }
   claim every entry in registry.entries {
@@ -81,6 +82,8 @@ pub fn look_up(registry: Registry, typed: FrameNumber) -> Answer {
   if not answer.strength.names_case { return answer }
 
   for at, entry in registry.entries {
+    invariant answer.references == cases_among(registry.entries[..at], registry, typed)
+
     if distances[at] != smallest { continue }
     if registry.is_safe_to_show(entry.reference) {
       answer.references.push_unique(entry.reference)
@@ -93,6 +96,8 @@ pub fn look_up(registry: Registry, typed: FrameNumber) -> Answer {
 }
 
 pub fn Answer.report(self) -> Text {
+  claim result.bytes == printout(@strength, @references, @is_any_withheld)
+
   var report = "{@strength.label}\n"
   for reference in @references { report.add("case: {reference}\n") }
   if @is_any_withheld {
@@ -100,4 +105,18 @@ pub fn Answer.report(self) -> Text {
   }
 
   report
+}
+
+// Two queries that find the same print the same, whatever numbers are registered or were typed.
+pub proof fn numbers_are_hidden(
+  a: Registry,
+  typed_a: FrameNumber,
+  b: Registry,
+  typed_b: FrameNumber,
+) {
+  require strength_found(a, typed_a) == strength_found(b, typed_b)
+  require cases_to_show(a, typed_a) == cases_to_show(b, typed_b)
+  require is_case_withheld(a, typed_a) == is_case_withheld(b, typed_b)
+
+  claim look_up(a, typed_a).report() == look_up(b, typed_b).report()
 }

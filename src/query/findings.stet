@@ -1,0 +1,73 @@
+// All that a volunteer may learn from the registry, and how it's printed. This is for claims, and
+// is kept apart from the code that answers a query, so that one slip can't change both.
+pub module
+
+import /src/matching/distance { cheapest_edits }
+import /src/matching/frame_number { FrameNumber }
+import /src/matching/strength { Strength }
+import /src/registry/case_reference { CaseReference }
+import /src/registry/registry { Entry, Registry }
+
+pub spec fn distance_of(entry: Entry, typed: FrameNumber) -> Int {
+  cheapest_edits(entry.number.chars(), typed.chars)
+}
+
+pub spec fn is_nearest(entry: Entry, registry: Registry, typed: FrameNumber) -> Bool {
+  every other in registry.entries { distance_of(entry, typed) <= distance_of(other, typed) }
+}
+
+pub spec fn strength_found(registry: Registry, typed: FrameNumber) -> Strength {
+  if registry.entries.any(entry => distance_of(entry, typed) == 0) { return :exact }
+  if registry.entries.any(entry => distance_of(entry, typed) <= 3) { return :strong }
+  if registry.entries.any(entry => distance_of(entry, typed) <= 8) { :weak } else { :no_match }
+}
+
+// Whether the entry is one of the nearest, in a strong or exact match.
+pub spec fn is_hit(entry: Entry, registry: Registry, typed: FrameNumber) -> Bool {
+  distance_of(entry, typed) <= 3 and is_nearest(entry, registry, typed)
+}
+
+// The hits' cases, each once and oldest first, without those that would give a number away.
+pub spec fn cases_to_show(registry: Registry, typed: FrameNumber) -> [CaseReference] {
+  cases_among(registry.entries, registry, typed)
+}
+
+pub spec fn cases_among(
+  entries: [Entry],
+  registry: Registry,
+  typed: FrameNumber,
+) -> [CaseReference] {
+  claim result.is_empty() or any hit in entries { is_hit(hit, registry, typed) }
+
+  entry = entries.last() else return []
+  earlier = cases_among(entries[..entries.size - 1], registry, typed)
+  is_shown = is_hit(entry, registry, typed) and not registry.is_given_away_by(entry.reference)
+  if is_shown and not earlier.has(entry.reference) { earlier + [entry.reference] } else { earlier }
+}
+
+pub spec fn is_case_withheld(registry: Registry, typed: FrameNumber) -> Bool {
+  any entry in registry.entries {
+    is_hit(entry, registry, typed) and registry.is_given_away_by(entry.reference)
+  }
+}
+
+// This takes neither the registry nor the typed number, so it can't depend on a frame number.
+pub spec fn printout(strength: Strength, cases: [CaseReference], is_any_withheld: Bool) -> [u8] {
+  first_line = match strength {
+    :exact => "exact\n"
+    :strong => "strong\n"
+    :weak => "weak\n"
+    :no_match => "none\n"
+  }
+
+  notice = if is_any_withheld { "a case reference is withheld; ask a coordinator\n" } else { "" }
+  first_line.bytes + cases.flat_map(reference => "case: {reference}\n".bytes) + notice.bytes
+}
+
+pub spec fn expected_output(registry: Registry, typed: FrameNumber) -> [u8] {
+  printout(
+    strength_found(registry, typed),
+    cases_to_show(registry, typed),
+    is_case_withheld(registry, typed),
+  )
+}
