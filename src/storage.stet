@@ -3,7 +3,9 @@ import io
 import json { Json }
 import settings
 import system
+import unicode
 import ./matching/frame_number { FrameNumber }
+import ./matching/spelling { is_normalizing_stable, normal_form }
 import ./registry/case_reference { CaseReference }
 import ./registry/registry { Entry, Registry }
 
@@ -51,7 +53,32 @@ pub fn start_or_change<E>(apply: readonly fn(edit Registry) fails E) -> Bool {
   is_new
 }
 
+// Whether these are the same entries, in the same order.
+spec fn is_saved_as(registry: Registry, saved: SavedRegistry) -> Bool {
+  registry.entries.size == saved.entries.size and every at, entry in registry.entries {
+    entry.number.chars() == normal_form(saved.entries[at].number)
+      and Str(entry.reference) == unicode.trim(saved.entries[at].reference)
+  }
+}
+
 fn decode(contents: [u8]) -> Registry {
+  // No entry is dropped or altered, however the JSON is laid out.
+  claim every saved: SavedRegistry {
+    if succeeds
+        and json.means_as_saved(contents, saved)
+        and contents.starts_with("\{")
+        and is_utf8(contents) {
+      is_saved_as(result, saved)
+    }
+  }
+
+  // What's written for a registry is never called damaged.
+  claim every saved: SavedRegistry {
+    if json.spells(contents, saved) and any registry: Registry { is_saved_as(registry, saved) } {
+      succeeds and is_saved_as(result, saved)
+    }
+  }
+
   saved = json.decode_saved<SavedRegistry>(contents) catch _ { fail Unusable.damaged }
   Registry(saved.entries.map(entry => {
     number = FrameNumber.read(entry.number) else fail Unusable.damaged
@@ -61,9 +88,20 @@ fn decode(contents: [u8]) -> Registry {
 }
 
 fn encode(registry: Registry) -> List<u8> {
+  claim if is_normalizing_stable() {
+    any saved: SavedRegistry { json.spells(result, saved) and is_saved_as(registry, saved) }
+  }
+
   entries = registry.entries.map(entry => {
     SavedEntry { number: entry.number.expose(), reference: "{entry.reference}" }
   })
 
   json.encode(SavedRegistry { entries }).into_bytes()
+}
+
+// A saved registry loads as the same entries, in the same order.
+pub proof fn loads_as_saved(registry: Registry) {
+  require is_normalizing_stable()
+
+  claim identical(decode(encode(registry)), registry)
 }

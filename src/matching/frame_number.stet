@@ -2,13 +2,14 @@
 pub module
 
 import unicode
-import ./spelling { capital, is_space_or_dash, normal_form }
+import ./spelling { capital, is_normal, is_normalizing_stable, is_space_or_dash, normal_form }
 
 // The minus sign, the soft hyphen, and two spaces of no width.
 const other_separators = ['\u{2212}', '\u{ad}', '\u{200b}', '\u{feff}']
 
 pub type FrameNumber { pub readonly chars: List<Char> }
   claim not @chars.is_empty()
+  claim if is_normalizing_stable() { is_normal(@chars) }
 
 // Returns none if there's nothing but spaces and dashes.
 pub fn FrameNumber.read(written: Str) -> FrameNumber? {

@@ -24,7 +24,8 @@ test "spaces and dashes alone aren't a number" {
   expect FrameNumber.read(each("", " ", "- -")) is none
 }
 
-// The registry saves the normal form, and normalizes it again when it's loaded.
+// The registry saves the normal form, and normalizes it again when it's loaded. The proof that it
+// loads as it was saved rests on this test, through `is_normalizing_stable`.
 test "no character changes when it's normalized a second time" {
   for c in all_chars() {
     if is_separator(c) { continue }

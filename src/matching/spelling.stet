@@ -27,6 +27,20 @@ pub spec fn normal_chars(chars: [Char]) -> [Char] {
   chars.filter(c => not is_space_or_dash(c)).map(c => capital(c))
 }
 
+// This is true, but the prover can't follow Unicode's tables that far. So the claims that need it
+// have it as their condition, and frame_number.tests tries it on every character.
+pub spec fn is_normalizing_stable() -> Bool {
+  every c: Char {
+    is_space_or_dash(c) or (capital(capital(c)) == capital(c) and not is_space_or_dash(capital(c)))
+  }
+}
+
+pub spec fn is_normal(chars: [Char]) -> Bool {
+  claim if result { normal_chars(chars) == chars }
+
+  every c in chars { capital(c) == c and not is_space_or_dash(c) }
+}
+
 // Whether a and b differ in nothing but case, spaces and dashes.
 pub spec fn is_respelling(a: Str, b: Str) -> Bool {
   is_respelled(a.chars.remaining(), b.chars.remaining())

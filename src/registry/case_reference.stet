@@ -3,13 +3,17 @@ pub module
 
 import unicode
 
-pub type CaseReference = distinct Text where is_printable_line(it)
+pub type CaseReference = distinct Text where is_printable_line(it) and unicode.trim(it) == it
 
 fn is_printable_line(text: Str) -> Bool {
   not text.is_empty() and text.chars.all(c => not c.is_unsafe_to_print())
 }
 
 pub fn CaseReference.read(written: Str) -> CaseReference? {
+  claim every reference: CaseReference {
+    if Str(reference) == written { result == reference }
+  }
+
   CaseReference.of(unicode.trim(written))
 }
 

@@ -3,6 +3,7 @@ pub module
 
 import /src/matching/distance { cheapest_edits, distance }
 import /src/matching/frame_number { FrameNumber, normalize }
+import /src/matching/spelling { is_normalizing_stable, normal_form }
 import ./case_reference { CaseReference }
 import ./disclosure { gives_away_other, gives_away_own }
 
@@ -27,8 +28,16 @@ pub spec fn HiddenNumber.chars(self) -> [Char] { @unsealed().chars }
 
 // The only way to get the number out. package.stet lets no module but the storage call it.
 pub fn HiddenNumber.expose(self) -> Text {
+  claim result.chars.remaining() == @chars()
+  claim if is_normalizing_stable() { normal_form(result) == @chars() }
+
   var text = ""
-  for c in @unsealed().chars { text.push_char(c) }
+  for at, c in @unsealed().chars {
+    invariant text.chars.remaining() == @chars()[..at]
+
+    text.push_char(c)
+  }
+
   text
 }
 
