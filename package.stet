@@ -11,3 +11,5 @@ limits src/main.stet
   may edit $FRAMECHECK_DATA, data
   only src/storage may use files
   only src/storage may use src/registry/hidden_number.HiddenNumber.expose
+  only src/main may use Console, Stdout
+  only src/main may use Log

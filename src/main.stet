@@ -4,6 +4,7 @@ import io
 import settings
 import system
 import ./matching/frame_number { FrameNumber }
+import ./matching/spelling { normal_form }
 import ./query/findings { expected_output }
 import ./query/query
 import ./registry/case_reference { CaseReference }
@@ -70,6 +71,15 @@ fn retire(number: FrameNumber, reference: CaseReference) {
 }
 
 fn run(command: Command) {
+  // A query is about the number that was typed, and prints nothing beside its answer.
+  claim before check_number(typed) {
+    command is :check(number) and typed.chars == normal_form(number.text())
+  }
+
+  claim if command is :check(_) {
+    io.write_stdout.calls.size <= 1 and Console.print never called and Log.line never called
+  }
+
   match command {
     :check(number) => check_number(read_number(number.text()))
     :registry(:add(number, case)) => add(read_number(number), case.read_reference())

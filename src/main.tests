@@ -1,6 +1,7 @@
 // These tests run the real main on a simulated machine.
 import server/scenarios {
-  CommandResult, check_all_or_nothing, check_concurrent, read_file, run_command, write_file,
+  CommandResult, check_all_or_nothing, check_concurrent, main_host, read_file, run_command,
+  write_file,
 }
 
 const registry_file = "data/registry.json"
@@ -90,7 +91,18 @@ test "a query can't tell apart registries that give the same strength and cases"
 
 test "a mistyped query is refused without repeating the number" with scenarios {
   with_one_entry(() => {
-    outcome = run_command(each("WTU108552C", "--WTU108552C", "check WTU 108552C", "check"))
+    outcome = run_command(
+      each(
+        "WTU108552C",
+        "--WTU108552C",
+        "check WTU 108552C",
+        "check",
+        "--help=WTU108552C",
+        "-hWTU108552C",
+        "check WTU --108552C",
+        "registry WTU108552C",
+      )
+    )
     expect outcome.exit_code == 2 and outcome.stdout == ""
     expect not outcome.stderr.contains("WTU") and not outcome.stderr.contains("108")
   })
@@ -162,6 +174,16 @@ test "a missing registry isn't taken for an empty one" with scenarios {
   with_no_registry(() => {
     expect run_command(each("check GX77", "registry retire GX77 --case MET-9"))
       == failed(3, "there's no registry; set FRAMECHECK_DATA to its folder")
+  })
+}
+
+test "a registry that can't be read isn't taken for an empty one" with scenarios {
+  command =
+    each("check GX77", "registry add GX77 --case MET-9", "registry retire GX77 --case MET-9")
+  with_one_entry(() => {
+    main_host().edit_disk((edit disk) => disk.denied = [registry_file])
+    expect run_command(command) == failed(3, `"data/registry.json": access is denied`)
+    expect read_file(registry_file) == one_entry
   })
 }
 

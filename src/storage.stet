@@ -23,6 +23,10 @@ pub fn file() -> Path { "{folder()}/registry.json" }
 
 // A missing registry is a failure, since an empty one would clear every stolen bicycle.
 pub fn load() -> Registry {
+  claim if succeeds {
+    any io.read(_, _) returned contents { identical(result, decode(contents)) }
+  }
+
   decode(io.read(file()) catch io.Error { reason: :missing, .. } { fail Unusable.missing })
 }
 
