@@ -217,3 +217,78 @@ test "whatever fails, a change is saved whole or not at all" with scenarios {
 test "whatever fails, the first entry is saved or there's still no registry" with scenarios {
   with_no_registry(() => check_all_or_nothing(Concurrent.add.arguments, reads: reads))
 }
+
+// Few numbers and cases, so that steps often meet. Two cases spell a number out.
+table Bicycle | typed: Str | normal: Str {
+  plain       | "AB1230"   | "AB1230"
+  respelled   | "ab-1230"  | "AB1230"
+  misread     | "AB123O"   | "AB123O"
+  neighbor    | "AB1239"   | "AB1239"
+}
+
+table Theft | reference: Str {
+  first     | "MET/1"
+  second    | "MET/2"
+  with_part | "x1239"
+  with_all  | "ab123o"
+}
+
+type Step = add(Bicycle, Theft) | retire(Bicycle, Theft)
+type Steps = List<Step> where it.size <= 12
+data ModelEntry { number: Text, theft: Theft }
+
+// Worked out by hand from NOTES.md. All four numbers start with AB12.
+fn is_telling(theft: Theft, entry: ModelEntry) -> Bool {
+  match theft {
+    :first | :second => false
+    :with_part => entry.theft == theft and entry.number == "AB1239"
+    :with_all => entry.theft == theft or entry.number == "AB123O"
+  }
+}
+
+fn model_answer(model: [ModelEntry], typed: Str) -> Text {
+  exact = model.filter(entry => entry.number == typed)
+  strong = model.filter(entry => entry.number != "AB1239" and typed != "AB1239")
+  cases = (if exact.is_empty() { strong } else { exact }).map(entry => entry.theft)
+  if cases.is_empty() {
+    return if model.is_empty() { "none\n" } else { "weak\n" }
+  }
+
+  var answer = if exact.is_empty() { "strong\n" } else { "exact\n" }
+  for theft in Set.of(cases) { answer.add("case: {theft.reference}\n") }
+  answer
+}
+
+// Takes the step in both the program and the model.
+fn take_step(edit model: List<ModelEntry>, step: Step) {
+  match step {
+    :add(bicycle, theft) => {
+      var next = copy model
+      next.push_unique(ModelEntry { number: bicycle.normal, theft })
+      is_refused = next.any(shown => next.any(entry => is_telling(shown.theft, entry)))
+      outcome = run_command("registry add {bicycle.typed} --case {theft.reference}")
+      expect outcome.exit_code == if is_refused { 1 } else { 0 }
+      if not is_refused { model = next }
+    }
+    :retire(bicycle, theft) => {
+      retired = ModelEntry { number: bicycle.normal, theft }
+      outcome = run_command("registry retire {bicycle.typed} --case {theft.reference}")
+      expect outcome.exit_code == if model.has(retired) { 0 } else { 1 }
+      model.retain(entry => entry != retired)
+    }
+  }
+}
+
+test "the commands agree with a plain list of entries" (steps: Steps) with scenarios {
+  with_one_entry(() => {
+    var model = List<ModelEntry>()
+    for step in steps {
+      take_step(edit model, step)
+      for bicycle in Bicycle.all {
+        expect run_command("check {bicycle.typed}") == printed(model_answer(model, bicycle.normal))
+      }
+    }
+
+    expect run_command("check WTU108552C") == printed("exact\ncase: MET-41\n")
+  })
+}
