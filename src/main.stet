@@ -8,6 +8,7 @@ import ./matching/spelling { normal_form }
 import ./query/findings { expected_output }
 import ./query/query
 import ./registry/case_reference { CaseReference }
+import ./registry/hidden_number { HiddenNumber }
 import ./registry/registry { Refusal }
 import ./storage
 
@@ -43,6 +44,7 @@ fn Case.read_reference(self) -> CaseReference {
 fn check_number(typed: FrameNumber) {
   claim never uses files except [files.read]
   claim never uses Log
+  claim never uses HiddenNumber.expose
 
   // It prints the answer for the registry that it loaded, and nothing else, even if it then fails.
   claim never uses Stdout except [io.write_stdout]
@@ -52,6 +54,9 @@ fn check_number(typed: FrameNumber) {
   }
 
   claim if succeeds { io.write_stdout returned _ }
+
+  // It fails only if loading or printing does, so no refusal depends on what's registered.
+  claim fails == (storage.load failed _ or io.write_stdout failed _)
 
   answer = query.look_up(storage.load(), typed)
   io.write_stdout(answer.report())

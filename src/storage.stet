@@ -22,10 +22,15 @@ fn folder() -> Path { settings.path("FRAMECHECK_DATA") else "data" }
 pub fn file() -> Path { "{folder()}/registry.json" }
 
 // A missing registry is a failure, since an empty one would clear every stolen bicycle.
-pub fn load() -> Registry {
+pub fn load() -> Registry fails Unusable | io.Error | settings.Invalid {
   claim if succeeds {
     any io.read(_, _) returned contents { identical(result, decode(contents)) }
   }
+
+  // Once the file has been read, a failure can only say that it's damaged, and so can't quote it.
+  claim if io.read returned _ { succeeds or fails Unusable.damaged }
+  claim never uses files except [io.read]
+  claim io.read.calls.size <= 1
 
   decode(io.read(file()) catch io.Error { reason: :missing, .. } { fail Unusable.missing })
 }
