@@ -41,22 +41,41 @@ The likely misreadings, in either direction, are 0/O, 0/D, 0/Q, 0/8, 1/I, 1/L, 1
 5/S, 5/6, 6/G, 6/8, 7/T, 8/B, C/G, E/F, I/L, M/N, O/D, O/Q, P/R and U/V.
 
 ## What's proved, and what isn't
-Proved:
-- The distance is the cost of the cheapest edits. It's the same in both directions, and is zero
-  exactly when the normalized numbers are equal.
-- A likely misreading costs less than an ordinary substitution.
-- The strength depends only on the smallest distance, and a smaller distance is never weaker. It's
-  exact just when the number is registered.
+Proved, of the distance:
+- It's the cost of the cheapest edits, and is the same in both directions. A likely misreading costs
+  less than an ordinary substitution.
+- Case, spaces and dashes in the typed text never change it. It's zero just when two numbers differ
+  in nothing else, so every other character counts. Which characters are spaces, dashes or cases of
+  one letter is proved for ASCII, and for the rest of Unicode it's tested on every character.
+
+Proved, of a query:
+- The strength depends only on the smallest distance, as in the table above, and a smaller distance
+  is never weaker. It's exact just when the number is registered.
 - A match is strong or exact just when the numbers differ by nothing but likely misreadings, three
-  at most. Only then are cases named: those of all the nearest entries, unless one is withheld.
-- Adding or retiring an entry leaves every other entry as it was.
+  at most. Only then are cases named: those of all the nearest entries, each once and oldest first.
+- A case is withheld just when its reference would give a number away (NOTES.md says which do). So
+  none that's named spells out its own number, or any other of six characters or more.
+- An answer is the strength, those cases and whether any was withheld, and nothing else. Two queries
+  that agree on those print the same bytes, whatever numbers are registered or were typed.
+- An answer comes only from a file that was read and understood. Once the file has been read, a
+  query fails only because it's damaged or the answer can't be printed.
+
+Proved, of the registry:
+- A new entry is refused just when its reference gives a number away, or another entry's reference
+  gives its number away. Otherwise it goes last. A refusal changes nothing.
+- Retiring is refused just when the entry isn't there. Neither change touches any other entry.
+- The bytes that are saved load as the same entries in the same order. That takes as given that
+  normalizing a character twice changes nothing, which is tested on every character.
 
 Enforced by the compiler: registered numbers are sealed, and only the storage can turn one back into
-text. The query code can't import the storage, and `check` changes no file.
+text, which a query never does. Only src/main.stet can print or log. The query code can't import the
+storage, and `check` changes no file.
 
-Checked on every call: a case reference that would give a number away (NOTES.md says which do) is
-refused by `add`, and withheld by `check`. Spotting such a reference is only tested.
+The proofs don't hide what the answers themselves tell, over many tries, or how long a query takes.
 
-Only tested: normalizing, the list of misreadings, where weak ends, the printed answer, that error
-messages repeat no number, and saving and loading, including crashes and simultaneous commands. A
-registry of 100,000 entries is tested. With a million, a command took about a second and 300 MB.
+Only tested:
+- the list of likely misreadings
+- splitting the command line, the exit codes, and that the error messages repeat no number
+- that `add` and `retire` apply their change to the file, including through crashes and simultaneous
+  commands, and that a damaged file is recognized and isn't overwritten
+- a registry of 100,000 entries. With a million, a command took about a second and 300 MB.
