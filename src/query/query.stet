@@ -84,6 +84,13 @@ pub fn look_up(registry: Registry, typed: FrameNumber) -> Answer {
   for at, entry in registry.entries {
     invariant answer.references == cases_among(registry.entries[..at], registry, typed)
 
+    // This follows from the one above, but the prover is slow to find that.
+    invariant every i in 0..at {
+      if distances[i] == smallest and not registry.is_given_away_by(registry.entries[i].reference) {
+        answer.references.has(registry.entries[i].reference)
+      }
+    }
+
     if distances[at] != smallest { continue }
     if registry.is_safe_to_show(entry.reference) {
       answer.references.push_unique(entry.reference)
