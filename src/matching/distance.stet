@@ -25,9 +25,9 @@ pub fn distance(first: FrameNumber, second: FrameNumber) -> Int {
   a = first.chars
   b = second.chars
 
-  // row[j] is the distance from the part of a that's done to b[..j].
   var row = List.filled_by(b.size + 1, j => edit_cost * j)
   for i in 0..a.size {
+    // row[j] is the distance from the part of a that's done to b[..j].
     invariant every j in 0..=b.size { row[j] == cheapest_edits(a[..i], b[..j]) }
 
     var diagonal = row[0]

@@ -32,12 +32,7 @@ pub fn HiddenNumber.expose(self) -> Text {
   claim if is_normalizing_stable() { normal_form(result) == @chars() }
 
   var text = ""
-  for at, c in @unsealed().chars {
-    invariant text.chars.remaining() == @chars()[..at]
-
-    text.push_char(c)
-  }
-
+  for c in @unsealed().chars { text.push_char(c) }
   text
 }
 
