@@ -138,6 +138,23 @@ test "a telling reference in a hand-written registry is withheld" with scenarios
   })
 }
 
+test "punctuation doesn't hide a number in its reference" with scenarios {
+  (number, reference) = each(
+    ("WTU108552C", "WTU/108/552"),
+    ("AB123456", "A.B.1.2.3.4.5.6"),
+    ("AB/123/456", "AB123456"),
+    ("QW7733", "QW\u{2060}77\u{2060}33"),
+  )
+  with_one_entry(() => {
+    expect run_command("registry add {number} --case {reference}")
+      == failed(1, "that case reference would give a frame number away; choose another")
+
+    write_file(registry_file, one_entry.replace("WTU108552C", number).replace("MET-41", reference))
+    expect run_command("check {number}")
+      == printed("exact\na case reference is withheld; ask a coordinator\n")
+  })
+}
+
 test "a blank number or reference is refused" with scenarios {
   with_one_entry(() => {
     expect run_command(each("check ' - '", "registry add ' - ' --case MET-9"))
