@@ -5,7 +5,7 @@ import /src/matching/distance { zero_only_if_equal }
 import /src/matching/frame_number { FrameNumber }
 import /src/matching/strength { Strength }
 import /src/registry/case_reference { CaseReference }
-import /src/registry/disclosure { spells_out }
+import /src/registry/disclosure { can_be_read_in, letters_and_digits, spells_out }
 import /src/registry/registry { Registry }
 import ./findings {
   cases_among, cases_to_show, distance_of, expected_output, is_case_withheld, is_hit, is_nearest,
@@ -63,6 +63,19 @@ pub fn look_up(registry: Registry, typed: FrameNumber) -> Answer {
     every entry in registry.entries {
       if entry.reference == reference or entry.number.chars().size >= 6 {
         not spells_out(reference, entry.number.chars())
+      }
+    }
+  }
+
+  // However they're punctuated, no case that's named shows four letters or digits in a row of its
+  // own number, or all of another that has six or more.
+  claim every reference in result.references {
+    every entry in registry.entries {
+      legible = letters_and_digits(entry.number.chars())
+      if entry.reference == reference {
+        every at in 0..=legible.size - 4 { not can_be_read_in(reference, legible[at..at + 4]) }
+      } else {
+        legible.size < 6 or not can_be_read_in(reference, legible)
       }
     }
   }

@@ -2,13 +2,13 @@
 // apart from the code that looks for such references, so that one slip can't change both.
 pub module
 
+import unicode
 import /src/matching/spelling { normal_form }
 import ./case_reference { CaseReference }
 
 // Whether the reference has these characters in a row, ignoring its case, spaces and dashes.
 pub spec fn spells_out(reference: CaseReference, chars: [Char]) -> Bool {
-  text = normal_form(Str(reference))
-  any at in 0..=text.size - chars.size { text[at..at + chars.size] == chars }
+  has_run(normal_form(Str(reference)), chars)
 }
 
 pub spec fn gives_away_own(reference: CaseReference, number: [Char]) -> Bool {
@@ -20,4 +20,18 @@ pub spec fn gives_away_own(reference: CaseReference, number: [Char]) -> Bool {
 
 pub spec fn gives_away_other(reference: CaseReference, number: [Char]) -> Bool {
   number.size >= 6 and spells_out(reference, number)
+}
+
+// What's left to read of a number or a reference when its marks, such as / and ., are passed over.
+pub spec fn letters_and_digits(chars: [Char]) -> [Char] {
+  chars.filter(c => unicode.is_letter(c) or unicode.is_digit(c))
+}
+
+// Whether a reader finds these characters in the reference, however either is punctuated.
+pub spec fn can_be_read_in(reference: CaseReference, chars: [Char]) -> Bool {
+  has_run(letters_and_digits(normal_form(Str(reference))), chars)
+}
+
+spec fn has_run(text: [Char], run: [Char]) -> Bool {
+  any at in 0..=text.size - run.size { text[at..at + run.size] == run }
 }
