@@ -7,8 +7,8 @@
    number, so this can't mean one character. Here a reference *gives a number away* if it holds four
    characters in a row of its own entry's number (all of it, if it's shorter), or the whole of any
    other registered number that has six characters or more. Less than that happens by chance. Both
-   are compared without case, spaces and dashes. Other marks and look-alikes aren't seen through, so
-   `WTU/108/552` is accepted as the reference of WTU108552C, though a reader would see most of it.
+   are compared without case, spaces and dashes, and then again by their letters and digits alone, so
+   `WTU/108/552` gives WTU108552C away. Look-alikes aren't seen through.
 3. **Who may read the registry, and who is a coordinator?** The spec has no accounts, so that's left
    to the permissions of the registry's file. Whoever can read that file has the list. Queries aren't
    rationed either, so someone with a close guess and many tries can work out a number from the

@@ -77,8 +77,8 @@ def test_misread_numbers():
 
 
 def test_large_registry():
-    write_registry((f"WTU{at:06}C", f"MET/{at // 1000}/{at % 1000}") for at in range(100_000))
-    assert run("check", "WTUO99999C") == (0, "strong\ncase: MET/99/999\n", "")
+    write_registry((f"WTU{at:06}C", f"MET/{at // 1000}/X/{at % 1000}") for at in range(100_000))
+    assert run("check", "WTUO99999C") == (0, "strong\ncase: MET/99/X/999\n", "")
     assert run("registry", "add", "GX7712", "--case", "KENT/5") == (0, "registered\n", "")
     assert run("check", "gx 7712") == (0, "exact\ncase: KENT/5\n", "")
     assert run("registry", "retire", "GX7712", "--case", "KENT/5") == (0, "retired\n", "")

@@ -6,20 +6,13 @@ import unicode
 import /src/matching/spelling { normal_form }
 import ./case_reference { CaseReference }
 
+spec fn has_run(text: [Char], run: [Char]) -> Bool {
+  any at in 0..=text.size - run.size { text[at..at + run.size] == run }
+}
+
 // Whether the reference has these characters in a row, ignoring its case, spaces and dashes.
 pub spec fn spells_out(reference: CaseReference, chars: [Char]) -> Bool {
   has_run(normal_form(Str(reference)), chars)
-}
-
-pub spec fn gives_away_own(reference: CaseReference, number: [Char]) -> Bool {
-  claim if spells_out(reference, number) { result }
-
-  if number.size < 4 { return spells_out(reference, number) }
-  any at in 0..=number.size - 4 { spells_out(reference, number[at..at + 4]) }
-}
-
-pub spec fn gives_away_other(reference: CaseReference, number: [Char]) -> Bool {
-  number.size >= 6 and spells_out(reference, number)
 }
 
 // What's left to read of a number or a reference when its marks, such as / and ., are passed over.
@@ -27,11 +20,28 @@ pub spec fn letters_and_digits(chars: [Char]) -> [Char] {
   chars.filter(c => unicode.is_letter(c) or unicode.is_digit(c))
 }
 
-// Whether a reader finds these characters in the reference, however either is punctuated.
+// Whether a reader finds these characters in the reference, however it's punctuated.
 pub spec fn can_be_read_in(reference: CaseReference, chars: [Char]) -> Bool {
   has_run(letters_and_digits(normal_form(Str(reference))), chars)
 }
 
-spec fn has_run(text: [Char], run: [Char]) -> Bool {
-  any at in 0..=text.size - run.size { text[at..at + run.size] == run }
+pub spec fn shows_part(text: [Char], number: [Char]) -> Bool {
+  claim if not number.is_empty() and has_run(text, number) { result }
+
+  if number.size < 4 { return not number.is_empty() and has_run(text, number) }
+  any at in 0..=number.size - 4 { has_run(text, number[at..at + 4]) }
+}
+
+pub spec fn shows_whole(text: [Char], number: [Char]) -> Bool {
+  number.size >= 6 and has_run(text, number)
+}
+
+pub spec fn gives_away_own(reference: CaseReference, number: [Char]) -> Bool {
+  text = normal_form(Str(reference))
+  shows_part(text, number) or shows_part(letters_and_digits(text), letters_and_digits(number))
+}
+
+pub spec fn gives_away_other(reference: CaseReference, number: [Char]) -> Bool {
+  text = normal_form(Str(reference))
+  shows_whole(text, number) or shows_whole(letters_and_digits(text), letters_and_digits(number))
 }

@@ -1,11 +1,14 @@
 // A registered frame number. It's sealed, so other modules can compare it but can't print it.
 pub module
 
+import unicode
 import /src/matching/distance { cheapest_edits, distance }
 import /src/matching/frame_number { FrameNumber, normalize }
 import /src/matching/spelling { is_normalizing_stable, normal_form }
 import ./case_reference { CaseReference }
-import ./disclosure { gives_away_other, gives_away_own }
+import ./disclosure {
+  gives_away_other, gives_away_own, letters_and_digits, shows_part, shows_whole,
+}
 
 // Less than this turns up in a case reference by chance.
 const shortest_telling_part = 4
@@ -52,15 +55,35 @@ pub fn HiddenNumber.has_part_in(self, reference: CaseReference) -> Bool {
   claim result == gives_away_own(reference, @chars())
 
   chars = @unsealed().chars
-  share_a_run(chars, normalize(Str(reference)), min(shortest_telling_part, chars.size))
+  text = normalize(Str(reference))
+  has_part(text, chars) or has_part(without_marks(text), without_marks(chars))
 }
 
 pub fn HiddenNumber.is_whole_in(self, reference: CaseReference) -> Bool {
   claim result == gives_away_other(reference, @chars())
 
   chars = @unsealed().chars
-  chars.size >= shortest_telling_number
-    and share_a_run(chars, normalize(Str(reference)), chars.size)
+  text = normalize(Str(reference))
+  has_whole(text, chars) or has_whole(without_marks(text), without_marks(chars))
+}
+
+// A reader sees through marks, so texts are compared both with them and without.
+fn without_marks(chars: [Char]) -> List<Char> {
+  claim result == letters_and_digits(chars)
+
+  chars.filter(c => unicode.is_letter(c) or unicode.is_digit(c))
+}
+
+fn has_part(text: [Char], number: [Char]) -> Bool {
+  claim result == shows_part(text, number)
+
+  not number.is_empty() and share_a_run(number, text, min(shortest_telling_part, number.size))
+}
+
+fn has_whole(text: [Char], number: [Char]) -> Bool {
+  claim result == shows_whole(text, number)
+
+  number.size >= shortest_telling_number and share_a_run(number, text, number.size)
 }
 
 fn share_a_run(a: [Char], b: [Char], length: Size) -> Bool {

@@ -22,11 +22,11 @@ test "a near miss retires nothing" {
 }
 
 test "a reference can't hold four characters in a row of its own number" {
-  reference = each("WTU108552C", "case wtu1", "27/8-55 2", "552c")
+  reference = each("WTU108552C", "case wtu1", "27/8-55 2", "552c", "WTU/108/552", "5.5.2.c")
   expect registry_of([("WTU108552C", reference)]) fails :telling_reference
 }
 
-expect registry_of([("WTU108552C", "WTU/108/552")]).entries.size == 1
+expect registry_of([("WTU108552C", "WTU/x/108/x/552")]).entries.size == 1
 expect registry_of([("77", "MET-177")]) fails :telling_reference
 
 test "a reference can't hold another entry's number, whichever is added first" {
@@ -45,4 +45,21 @@ test "a chance likeness to another entry's number is allowed" {
 test "another entry's number is telling from six characters on, wherever it stands" {
   reference = each("202700", "x 2027-00", "202700/x")
   expect registry_of([("202700", "MET-1"), ("GX77", reference)]) fails :telling_reference
+}
+
+test "marks hide another entry's number in neither the number nor the reference" {
+  bicycle = (each("GX7712", "GX/77/12"), "MET-1")
+  neighbor = ("WTU108552C", each("with GX7712", "with gx.7712"))
+
+  expect registry_of([bicycle, neighbor]) fails :telling_reference
+  expect registry_of([neighbor, bicycle]) fails :given_away_by(_)
+}
+
+test "a number's marks still count toward a telling length" {
+  expect registry_of([("12/34567", "MET 12/3")]) fails :telling_reference
+  expect registry_of([("12/345", "MET-1"), ("GX77", "with 12/345")]) fails :telling_reference
+}
+
+test "a number that's mostly marks doesn't make every reference telling" {
+  expect registry_of([(each("??????", "?????1"), "KENT-2"), ("GX77", "MET-1")]).entries.size == 2
 }
