@@ -165,6 +165,29 @@ test "a blank number or reference is refused" with scenarios {
   })
 }
 
+test "a number that's pasted with invisible marks matches what's seen" with scenarios {
+  pasted = each("KL998877\u{200e}", "\u{202a}KL998877\u{202c}", "KL\u{2060}99\u{2060}88\u{2060}77")
+  with_one_entry(() => {
+    expect run_command("registry add {pasted} --case MET-9") == printed("registered\n")
+    expect run_command("check KL998877") == printed("exact\ncase: MET-9\n")
+    expect run_command("check {pasted}") == printed("exact\ncase: MET-9\n")
+    expect run_command("registry retire KL998877 --case MET-9") == printed("retired\n")
+
+    write_registry([pasted])
+    expect run_command("check KL998877") == printed("exact\ncase: MET-41\n")
+  })
+}
+
+test "a number with control codes or broken text is refused" with scenarios {
+  // A barcode's separator, an arrow key, and what stands for Latin-1's no-break space.
+  garbled = each("WTU108552C\u{1d}", "WTU108\u{1b}[D552C", "WTU\u{10fea0}108\u{10fea0}552C")
+  with_one_entry(() => {
+    expect run_command(each("check {garbled}", "registry add {garbled} --case MET-9"))
+      == failed(2, "that frame number has a character that can't be printed; type it again")
+    expect read_file(registry_file) == one_entry
+  })
+}
+
 const damaged_files: List<Text> = [
   "",
   `{}`,
