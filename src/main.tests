@@ -1,4 +1,5 @@
 // These tests run the real main on a simulated machine.
+import unicode
 import server/scenarios {
   CommandResult, check_all_or_nothing, check_concurrent, main_host, read_file, run_command,
   write_file,
@@ -186,6 +187,22 @@ test "a number with control codes or broken text is refused" with scenarios {
       == failed(2, "that frame number has a character that can't be printed; type it again")
     expect read_file(registry_file) == one_entry
   })
+}
+
+test "no character that can't be seen ever counts in a number" {
+  for code in 0..=0x10ffff {
+    c = Char.of(u32(code)) else continue
+    number = read_number("A{c}1") catch _ { continue }
+    is_visible = unicode.is_printable(c) and not unicode.is_default_ignorable(c)
+    expect is_visible or number.chars == ['A', '1']
+  }
+}
+
+test "no character that can be seen is refused in a number" {
+  for code in 0..=0x10ffff {
+    c = Char.of(u32(code)) else continue
+    if unicode.is_printable(c) { expect read_number("A{c}1") succeeds }
+  }
 }
 
 const damaged_files: List<Text> = [
