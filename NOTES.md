@@ -29,8 +29,11 @@
    whoever else is working. After that it matches nothing.
 
 ## Other rules
-- A frame number may hold any characters, but needs one that isn't a space or a dash. Case, spaces
-  and dashes are Unicode's. Other marks, such as `/` and `.`, count as characters.
+- A frame number needs a character that isn't a space or a dash. Case, spaces and dashes are
+  Unicode's, and an invisible character, such as a mark of direction, is a space. Other marks, such
+  as `/` and `.`, count as characters.
+- `check` and `add` refuse a number with anything else that can't be printed, such as a control code
+  or a byte that isn't UTF-8. `retire` accepts it, in case the file has one.
 - Case goes letter by letter, in no particular language. So `ß` isn't `SS`, and Turkish `ı` is read
   as `I` while `İ` is a letter of its own.
 - An entry is a number and a case reference together. A number may be in several cases, and a case

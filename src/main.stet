@@ -3,6 +3,7 @@ import cli
 import io
 import settings
 import system
+import unicode
 import ./matching/frame_number { FrameNumber }
 import ./matching/spelling { normal_form }
 import ./query/findings { expected_output }
@@ -30,14 +31,31 @@ Case is cli.Cli { reference as "--case REFERENCE" }
 
 table BadArgument | message: Str {
   number          | "a frame number needs more than spaces and dashes"
+  garbled_number  | "that frame number has a character that can't be printed; type it again"
   reference       | "a case reference has to be one line of printable text"
 }
 
+// A control code or a byte of another encoding isn't on any frame, and would spoil the match.
 fn read_number(written: Str) -> FrameNumber {
-  FrameNumber.read(written) else fail BadArgument.number
+  number = read_any_number(written)
+  if not number.chars.all(c => unicode.is_printable(c)) { fail BadArgument.garbled_number }
+  number
 }
 
 fn Case.read_reference(self) -> CaseReference {
+  if @reference.chars.all(c => c.is_space() or unicode.is_default_ignorable(c)) {
+    fail BadArgument.reference
+  }
+
+  @read_any_reference()
+}
+
+// These two accept all that the file may hold, so that any entry can be retired.
+fn read_any_number(written: Str) -> FrameNumber {
+  FrameNumber.read(written) else fail BadArgument.number
+}
+
+fn Case.read_any_reference(self) -> CaseReference {
   CaseReference.read(@reference) else fail BadArgument.reference
 }
 
@@ -88,7 +106,7 @@ fn run(command: Command) {
   match command {
     :check(number) => check_number(read_number(number.text()))
     :registry(:add(number, case)) => add(read_number(number), case.read_reference())
-    :registry(:retire(number, case)) => retire(read_number(number), case.read_reference())
+    :registry(:retire(number, case)) => retire(read_any_number(number), case.read_any_reference())
   }
 }
 

@@ -160,7 +160,7 @@ test "a blank number or reference is refused" with scenarios {
   with_one_entry(() => {
     expect run_command(each("check ' - '", "registry add ' - ' --case MET-9"))
       == failed(2, "a frame number needs more than spaces and dashes")
-    expect run_command("registry add GX77 --case ' '")
+    expect run_command("registry add GX77 --case '{each(" ", "\u{200b}")}'")
       == failed(2, "a case reference has to be one line of printable text")
     expect read_file(registry_file) == one_entry
   })
@@ -186,6 +186,13 @@ test "a number with control codes or broken text is refused" with scenarios {
     expect run_command(each("check {garbled}", "registry add {garbled} --case MET-9"))
       == failed(2, "that frame number has a character that can't be printed; type it again")
     expect read_file(registry_file) == one_entry
+  })
+}
+
+test "a saved entry that add would refuse as unprintable can be retired" with scenarios {
+  with_one_entry(() => {
+    write_file(registry_file, `{"entries":[{"number":"GX77\u001d","reference":"\u200b"}]}`)
+    expect run_command("registry retire GX77\u{1d} --case \u{200b}") == printed("retired\n")
   })
 }
 

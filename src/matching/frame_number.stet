@@ -4,8 +4,7 @@ pub module
 import unicode
 import ./spelling { capital, is_normal, is_normalizing_stable, is_space_or_dash, normal_form }
 
-// The minus sign, the soft hyphen, and two spaces of no width.
-const other_separators = ['\u{2212}', '\u{ad}', '\u{200b}', '\u{feff}']
+const minus_sign = '\u{2212}'
 
 pub type FrameNumber { pub readonly chars: List<Char> }
   claim not @chars.is_empty()
@@ -33,9 +32,13 @@ fn upper_case(c: Char) -> Char {
   unicode.upper_char(unicode.fold_char(c))
 }
 
-// A number that's pasted from a report often has typographic spaces and dashes.
+// A number that's pasted from a report often has typographic spaces and dashes. It may also have
+// invisible characters, such as marks of direction, which are taken for spaces of no width.
 fn is_separator(c: Char) -> Bool {
   claim result == is_space_or_dash(c)
 
-  c.is_space() or unicode.category(c) is :dash_punctuation or other_separators.has(c)
+  c.is_space()
+    or unicode.category(c) is :dash_punctuation
+    or c == minus_sign
+    or unicode.is_default_ignorable(c)
 }

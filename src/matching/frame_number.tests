@@ -8,6 +8,15 @@ fn all_chars() -> List<Char> {
   chars
 }
 
+fn is_invisible(c: Char) -> Bool {
+  match Int(c) {
+    0x34f | 0x61c | 0x115f | 0x1160 | 0x17b4 | 0x17b5 | 0x180b..=0x180f | 0x200b..=0x200f => true
+    0x202a..=0x202e | 0x2060..=0x206f | 0x3164 | 0xfe00..=0xfe0f | 0xffa0 | 0xfff0..=0xfff8 => true
+    0x1bca0..=0x1bca3 | 0x1d173..=0x1d17a | 0xe0000..=0xe0fff => true
+    else => false
+  }
+}
+
 test "case, spaces and dashes are normalized" {
   expect reads_as(" wtu 123-456c\t", "WTU123456C")
   expect reads_as("хвз 0412", "ХВЗ0412")
@@ -42,7 +51,7 @@ test "just these characters are ignored" {
   listed = Set.of(spaces.char_list() + dashes.char_list())
   for c in all_chars() {
     is_typographic = c is '\u{2000}'..='\u{200b}' | '\u{2010}'..='\u{2015}'
-    expect is_separator(c) == (is_typographic or listed.has(c))
+    expect is_separator(c) == (is_typographic or listed.has(c) or is_invisible(c))
   }
 }
 

@@ -4,10 +4,12 @@ pub module
 
 import unicode
 
+// An invisible character is a space of no width.
 pub spec fn is_space_or_dash(c: Char) -> Bool {
   c.is_space()
     or unicode.category(c) is :dash_punctuation
-    or c is '\u{2212}' | '\u{ad}' | '\u{200b}' | '\u{feff}'
+    or c == '\u{2212}'
+    or unicode.is_default_ignorable(c)
 }
 
 pub spec fn capital(c: Char) -> Char { unicode.upper_char(unicode.fold_char(c)) }
