@@ -156,6 +156,15 @@ test "punctuation doesn't hide a number in its reference" with scenarios {
   })
 }
 
+test "a second case is refused, and doesn't replace the first" with scenarios {
+  command = each("add GX77", "retire WTU108552C")
+  with_one_entry(() => {
+    expect run_command("registry {command} --case MET-9 --case MET-41")
+      == failed(2, "--case was given twice (see --help)")
+    expect read_file(registry_file) == one_entry
+  })
+}
+
 test "a blank number or reference is refused" with scenarios {
   with_one_entry(() => {
     expect run_command(each("check ' - '", "registry add ' - ' --case MET-9"))
