@@ -37,7 +37,8 @@
 - Case goes letter by letter, in no particular language. So `ß` isn't `SS`, and Turkish `ı` is read
   as `I` while `İ` is a letter of its own.
 - An entry is a number and a case reference together. A number may be in several cases, and a case
-  may have several numbers. `retire` needs both, and a near miss retires nothing.
+  may have several numbers. `retire` needs both, and a near miss retires nothing. A command takes
+  one entry, so a second `--case` is refused.
 - A case reference is one printable line. It's trimmed, and otherwise compared exactly.
 - Adding an entry that's already there succeeds and changes nothing. Retiring one that isn't there
   is refused. A retired entry is erased.

@@ -124,7 +124,7 @@ fn report_usage(error: cli.Error) -> u8 {
 }
 
 fn main() -> u8 {
-  command = cli.read<Command>("framecheck") catch e { return report_usage(e) }
+  command = cli.read<Command>("framecheck", reject_repeats: true) catch e { return report_usage(e) }
   run(command) catch e {
     return match e {
       Refusal(refusal) => report(1, refusal.message())
