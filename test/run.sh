@@ -17,3 +17,15 @@ expect_output "strong
 case: MET-41" check WTU1O8552C
 expect_output retired registry retire wtu108552c --case MET-41
 expect_output none check WTU108552C
+
+# Runs the program with nowhere to print.
+expect_lost_output() {
+  code=0
+  "$PROGRAM" "$@" >&- 2>/dev/null || code=$?
+  [ "$code" = 3 ] || { echo "$*: expected exit code 3 for lost output, but got $code"; exit 1; }
+}
+
+expect_lost_output check GX77
+expect_lost_output registry add GX77 --case MET-9
+expect_lost_output registry retire GX77 --case MET-9
+expect_lost_output --help
