@@ -123,8 +123,11 @@ fn report_usage(error: cli.Error) -> u8 {
   cli.report(error)
 }
 
-fn main() -> u8 {
-  command = cli.read<Command>("framecheck", reject_repeats: true) catch e { return report_usage(e) }
+fn run_and_report() -> u8 {
+  command = cli.read<Command>("framecheck", reject_repeats: true, prints_help: false) catch e {
+    return report_usage(e)
+  }
+
   run(command) catch e {
     return match e {
       Refusal(refusal) => report(1, refusal.message())
@@ -138,4 +141,13 @@ fn main() -> u8 {
   }
 
   0
+}
+
+fn main() -> u8 {
+  exit_code = run_and_report()
+  if exit_code == 0 and Stdout.flush() is :failed(_) {
+    return report(3, "the command was carried out, but its output was lost")
+  }
+
+  exit_code
 }
