@@ -12,7 +12,8 @@ rng = random.Random(1)
 
 
 def run(*arguments):
-    done = subprocess.run([os.environ["PROGRAM"], *arguments], capture_output=True, text=True)
+    command = [os.environ["PROGRAM"], *arguments]
+    done = subprocess.run(command, capture_output=True, text=True, timeout=20)
     return done.returncode, done.stdout, done.stderr
 
 
@@ -76,8 +77,12 @@ def test_misread_numbers():
     assert strengths == {"exact", "strong", "weak", "none"}, strengths
 
 
+def many_entries():
+    return [(f"WTU{at:06}C", f"MET/{at // 1000}/X/{at % 1000}") for at in range(100_000)]
+
+
 def test_large_registry():
-    write_registry((f"WTU{at:06}C", f"MET/{at // 1000}/X/{at % 1000}") for at in range(100_000))
+    write_registry(many_entries())
     assert run("check", "WTUO99999C") == (0, "strong\ncase: MET/99/X/999\n", "")
     assert run("registry", "add", "GX7712", "--case", "KENT/5") == (0, "registered\n", "")
     assert run("check", "gx 7712") == (0, "exact\ncase: KENT/5\n", "")
@@ -85,7 +90,14 @@ def test_large_registry():
     assert run("check", "gx 7712") == (0, "none\n", "")
 
 
+def test_number_in_many_cases():
+    cases = [f"KENT/{at}" for at in range(5000)]
+    write_registry(many_entries() + [("UNKNOWN", case) for case in cases])
+    assert run("check", "unknown") == (0, "exact\n" + "".join(f"case: {c}\n" for c in cases), "")
+
+
 os.environ["FRAMECHECK_DATA"] = "data"
 test_every_pair_of_characters()
 test_misread_numbers()
 test_large_registry()
+test_number_in_many_cases()
