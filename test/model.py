@@ -1,6 +1,7 @@
 #!/usr/bin/env python3
 """Compares the built program, $PROGRAM, with a model of README.md, and tries a large registry."""
 import functools
+import itertools
 import json
 import os
 import random
@@ -96,8 +97,30 @@ def test_number_in_many_cases():
     assert run("check", "unknown") == (0, "exact\n" + "".join(f"case: {c}\n" for c in cases), "")
 
 
+def test_every_kind_of_tie():
+    """Half of the registry ties, so that work for each pair of entries can't finish in time."""
+    typed = "0" * 20
+    misreadings = [
+        "".join(dict(zip(places, chars)).get(at, "0") for at in range(len(typed)))
+        for places in itertools.combinations(range(len(typed)), 3)
+        for chars in itertools.product("ODQ8", repeat=3)
+    ]
+    others = many_entries()
+    for strength, numbers in [("exact", [typed]), ("strong", misreadings)]:
+        for cases, notice in [
+            ([f"KENT/{at:b}".replace("0", "x") for at in range(100_000)], None),
+            (["KENT/1"], None),
+            ([f"with {number}" for number, _ in others], "a case reference is withheld"),
+        ]:
+            ties = itertools.islice(zip(itertools.cycle(numbers), itertools.cycle(cases)), 100_000)
+            write_registry(others + list(ties))
+            lines = [f"{notice}; ask a coordinator"] if notice else [f"case: {c}" for c in cases]
+            assert run("check", typed) == (0, "\n".join([strength, *lines, ""]), "")
+
+
 os.environ["FRAMECHECK_DATA"] = "data"
 test_every_pair_of_characters()
 test_misread_numbers()
 test_large_registry()
+test_every_kind_of_tie()
 test_number_in_many_cases()
