@@ -6,7 +6,7 @@ import /src/matching/frame_number { FrameNumber }
 import /src/matching/strength { Strength }
 import /src/registry/case_reference { CaseReference }
 import /src/registry/disclosure { can_be_read_in, letters_and_digits, spells_out }
-import /src/registry/registry { Registry }
+import /src/registry/registry { Entry, Registry }
 import ./findings {
   cases_among, cases_to_show, distance_of, expected_output, is_case_withheld, is_hit, is_nearest,
   printout, strength_found,
@@ -91,28 +91,97 @@ pub fn look_up(registry: Registry, typed: FrameNumber) -> Answer {
 
   distances = registry.entries.map(entry => entry.number.distance_to(typed))
   smallest = distances.min() else return Answer { strength: :no_match }
-  var answer = Answer { strength: Strength.at(smallest) }
-  if not answer.strength.names_case { return answer }
+  strength = Strength.at(smallest)
+  if not strength.names_case { return Answer { strength } }
 
-  for at, entry in registry.entries {
-    invariant answer.references == cases_among(registry.entries[..at], registry, typed)
+  prove every at, entry in registry.entries {
+    (distances[at] == smallest) == is_hit(entry, registry, typed)
+  }
 
-    // This follows from the one above, but the prover is slow to find that.
-    invariant every i in 0..at {
-      if distances[i] == smallest and not registry.is_given_away_by(registry.entries[i].reference) {
-        answer.references.has(registry.entries[i].reference)
-      }
-    }
+  cases = cases_at(smallest, registry.entries, distances)
+  proof safe_cases_are_shown(smallest, registry.entries, distances, registry, typed)
+  prove every entry in registry.entries {
+    if is_hit(entry, registry, typed) { cases.has(entry.reference) }
+  }
 
-    if distances[at] != smallest { continue }
-    if registry.is_safe_to_show(entry.reference) {
-      answer.references.push_unique(entry.reference)
-    } else {
-      answer.is_any_withheld = true
+  prove every reference in cases {
+    any entry in registry.entries {
+      entry.reference == reference and is_hit(entry, registry, typed)
     }
   }
 
-  answer
+  telling = registry.telling_among(cases)
+  references = cases.keys().filter(reference => not telling.has(reference))
+  prove references == cases.keys().filter(reference => not registry.is_given_away_by(reference))
+  prove every reference in references {
+    cases.has(reference) and not registry.is_given_away_by(reference)
+  }
+
+  prove every reference in cases {
+    references.has(reference) or registry.is_given_away_by(reference)
+  }
+
+  Answer { strength, references, is_any_withheld: cases.any(reference => telling.has(reference)) }
+}
+
+// The cases of the entries at this distance, each once and oldest first.
+fn cases_at(distance: Int, entries: [Entry], distances: [Int]) -> Set<CaseReference> {
+  require distances.size == entries.size
+
+  claim result.keys() == listed_at(distance, entries, distances)
+  claim every reference: CaseReference {
+    result.has(reference)
+      == any at, entry in entries { distances[at] == distance and entry.reference == reference }
+  }
+
+  var cases = Set<CaseReference>()
+  for at, entry in entries {
+    invariant cases.keys() == listed_at(distance, entries[..at], distances[..at])
+
+    if distances[at] == distance { cases.add(entry.reference) }
+  }
+
+  cases
+}
+
+spec fn listed_at(distance: Int, entries: [Entry], distances: [Int]) -> [CaseReference] {
+  require distances.size == entries.size
+
+  entry = entries.last() else return []
+  last = entries.size - 1
+  earlier = listed_at(distance, entries[..last], distances[..last])
+  if distances[last] == distance and not earlier.has(entry.reference) {
+    earlier + [entry.reference]
+  } else {
+    earlier
+  }
+}
+
+proof fn safe_cases_are_shown(
+  smallest: Int,
+  entries: [Entry],
+  distances: [Int],
+  registry: Registry,
+  typed: FrameNumber,
+) {
+  require distances.size == entries.size
+  require every at, entry in entries {
+    (distances[at] == smallest) == is_hit(entry, registry, typed)
+  }
+
+  claim listed_at(smallest, entries, distances)
+      .filter(reference => not registry.is_given_away_by(reference))
+    == cases_among(entries, registry, typed)
+
+  if entries.size > 0 {
+    safe_cases_are_shown(
+      smallest,
+      entries[..entries.size - 1],
+      distances[..entries.size - 1],
+      registry,
+      typed,
+    )
+  }
 }
 
 pub fn Answer.report(self) -> Text {

@@ -6,7 +6,7 @@ import unicode
 import /src/matching/spelling { normal_form }
 import ./case_reference { CaseReference }
 
-spec fn has_run(text: [Char], run: [Char]) -> Bool {
+pub spec fn has_run(text: [Char], run: [Char]) -> Bool {
   any at in 0..=text.size - run.size { text[at..at + run.size] == run }
 }
 
@@ -42,6 +42,8 @@ pub spec fn gives_away_own(reference: CaseReference, number: [Char]) -> Bool {
 }
 
 pub spec fn gives_away_other(reference: CaseReference, number: [Char]) -> Bool {
+  claim if result { gives_away_own(reference, number) }
+
   text = normal_form(Str(reference))
   shows_whole(text, number) or shows_whole(letters_and_digits(text), letters_and_digits(number))
 }

@@ -9,6 +9,7 @@ import ./case_reference { CaseReference }
 import ./disclosure {
   gives_away_other, gives_away_own, letters_and_digits, shows_part, shows_whole,
 }
+import ./number_set { NumberSet }
 
 // Less than this turns up in a case reference by chance.
 const shortest_telling_part = 4
@@ -65,6 +66,41 @@ pub fn HiddenNumber.is_whole_in(self, reference: CaseReference) -> Bool {
   chars = @unsealed().chars
   text = normalize(Str(reference))
   has_whole(text, chars) or has_whole(without_marks(text), without_marks(chars))
+}
+
+// Returns those of the references that hold the whole of any of the numbers.
+pub fn holding_whole(
+  numbers: [read HiddenNumber],
+  references: Set<CaseReference>,
+) -> Set<CaseReference> {
+  claim every reference in references {
+    result.has(reference) == any number in numbers { gives_away_other(reference, number.chars()) }
+  }
+
+  var with_marks = NumberSet(), without = NumberSet()
+  for at, number in numbers {
+    invariant every chars in with_marks.numbers {
+      any i in 0..at { numbers[i].chars() == chars }
+    }
+
+    invariant every chars in without.numbers {
+      any i in 0..at { letters_and_digits(numbers[i].chars()) == chars }
+    }
+
+    invariant every i in 0..at {
+      with_marks.numbers.has(numbers[i].chars())
+        and without.numbers.has(letters_and_digits(numbers[i].chars()))
+    }
+
+    with_marks.add(number.unsealed().chars)
+    without.add(without_marks(number.unsealed().chars))
+  }
+
+  references.filter(reference => {
+    text = normalize(Str(reference))
+    with_marks.has_any_in(text, shortest_telling_number)
+      or without.has_any_in(without_marks(text), shortest_telling_number)
+  })
 }
 
 // A reader sees through marks, so texts are compared both with them and without.

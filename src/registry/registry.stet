@@ -4,7 +4,7 @@ pub module
 import /src/matching/frame_number { FrameNumber }
 import ./case_reference { CaseReference }
 import ./disclosure { gives_away_other, gives_away_own }
-import ./hidden_number { HiddenNumber }
+import ./hidden_number { HiddenNumber, holding_whole }
 
 // Makers reuse each other's numbers, and one theft can take several bicycles. So it takes both
 // fields to name an entry.
@@ -62,6 +62,35 @@ pub fn Registry.is_safe_to_show(self, reference: CaseReference) -> Bool {
   claim result == not @is_given_away_by(reference)
 
   @entries.all(entry => not entry.is_given_away_by(reference))
+}
+
+// Returns those of the references that aren't safe to show. Asking about each in turn would go
+// through the whole registry for every one of them.
+pub fn Registry.telling_among(self, references: Set<CaseReference>) -> Set<CaseReference> {
+  claim every reference in references { result.has(reference) == @is_given_away_by(reference) }
+
+  var telling = holding_whole(@entries.map(entry => entry.number), references)
+  prove every reference in references {
+    telling.has(reference)
+      == any entry in @entries { gives_away_other(reference, entry.number.chars()) }
+  }
+
+  spec with_whole = telling
+  for at, entry in @entries {
+    invariant every reference in references {
+      telling.has(reference)
+        == (with_whole.has(reference) or any i in 0..at {
+          @entries[i].reference == reference
+            and gives_away_own(reference, @entries[i].number.chars())
+        })
+    }
+
+    if references.has(entry.reference) and entry.number.has_part_in(entry.reference) {
+      telling.add(entry.reference)
+    }
+  }
+
+  telling
 }
 
 spec fn gives_away(reference: CaseReference, number: [Char], own: CaseReference) -> Bool {
