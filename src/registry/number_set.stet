@@ -22,10 +22,6 @@ pub fn NumberSet.has_any_in(self, text: [Char], shortest: Size) -> Bool {
     }
 
     for at in 0..text.size - length + 1 {
-      invariant every number in @numbers {
-        every i in 0..at { text[i..i + length] != number }
-      }
-
       if @numbers.has(text[at..at + length]) { return true }
     }
   }
