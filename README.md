@@ -27,8 +27,9 @@ plain text, so whoever can read that file has the list.** A new one is private t
 volunteers run only `framecheck check` as that owner, and don't hand them a copy.
 
 ## Strengths
-Case, spaces and dashes are ignored. A likely misreading costs 1. Any other wrong character costs 4,
-and so does a missing or an extra one. The nearest entry decides.
+Case, spaces and dashes are ignored, and an invisible character counts as a space. A likely
+misreading costs 1. Any other wrong character costs 4, and so does a missing or an extra one. The
+nearest entry decides.
 
 | Distance | Strength | Case reference |
 |-|-|-|
@@ -54,7 +55,8 @@ Proved, of a query:
 - A match is strong or exact just when the numbers differ by nothing but likely misreadings, three
   at most. Only then are cases named: those of all the nearest entries, each once and oldest first.
 - A case is withheld just when its reference would give a number away (NOTES.md says which do). So
-  none that's named spells out its own number, or any other of six characters or more.
+  none that's named spells out its own number, or any other of six characters or more. However it's
+  punctuated, none shows four letters or digits in a row of its own number.
 - An answer is the strength, those cases and whether any was withheld, and nothing else. Two queries
   that agree on those print the same bytes, whatever numbers are registered or were typed.
 - An answer comes only from a file that was read and understood. Once the file has been read, a
@@ -75,7 +77,9 @@ The proofs don't hide what the answers themselves tell, over many tries, or how 
 
 Only tested:
 - the list of likely misreadings
+- that `check` and `add` refuse a number with a control code or broken text
 - splitting the command line, the exit codes, and that the error messages repeat no number
 - that `add` and `retire` apply their change to the file, including through crashes and simultaneous
   commands, and that a damaged file is recognized and isn't overwritten
-- a registry of 100,000 entries. With a million, a command took about a second and 300 MB.
+- a registry of 100,000 entries, and as many again that tie for nearest. With a million, a command
+  took under two seconds and about 300 MB.
