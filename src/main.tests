@@ -55,14 +55,19 @@ test "a query gives each strength, and nothing once the entry is retired" with s
   })
 }
 
-// Each registry holds these numbers, under the cases MET-41, MET-42 and so on.
-fn write_registry(numbers: [Str]) {
-  var entries = List<Text>()
-  for at, number in numbers {
-    entries.push("\{\"number\":\"{number}\",\"reference\":\"MET-{41 + at}\"}")
-  }
+// Each pair is a frame number and its case reference.
+fn write_entries(pairs: [(Str, Str)]) {
+  entries = pairs.map(((number, reference)) => {
+    "\{\"number\":\"{number}\",\"reference\":\"{reference}\"}"
+  })
 
   write_file(registry_file, "\{\"entries\":[{entries.join(",")}]}")
+}
+
+// Each registry holds these numbers, under the cases MET-41, MET-42 and so on.
+fn write_registry(numbers: [Str]) {
+  cases = List.filled_by(numbers.size, at => "MET-{41 + at}")
+  write_entries(List.filled_by(numbers.size, at => (numbers[at], cases[at][..])))
 }
 
 fn expect_same_outcome(registries: [List<Str>], outcome: CommandResult) {
@@ -153,6 +158,39 @@ test "punctuation doesn't hide a number in its reference" with scenarios {
     write_file(registry_file, one_entry.replace("WTU108552C", number).replace("MET-41", reference))
     expect run_command("check {number}")
       == printed("exact\na case reference is withheld; ask a coordinator\n")
+  })
+}
+
+test "a reference can hold seven in a row of another number, but not eight" with scenarios {
+  with_one_entry(() => {
+    expect run_command("registry add WTU777000K --case 'see {each("WTU108552", "WTU10855")}'")
+      == failed(1, "that case reference would give a frame number away; choose another")
+    expect read_file(registry_file) == one_entry
+    expect run_command("registry add WTU777000K --case 'see WTU1085'") == printed("registered\n")
+    expect run_command("check WTU777000K") == printed("exact\ncase: see WTU1085\n")
+  })
+}
+
+test "a number is refused if a reference holds eight in a row of it" with scenarios {
+  reference = "with u/108/552/c"
+  with_one_entry(() => {
+    write_entries([("GX40417799", reference)])
+    expect run_command("registry add WTU108552C --case MET-41")
+      == failed(1, "the case reference {reference} would give that number away; replace it first")
+  })
+}
+
+test "a saved reference with eight in a row of another number is withheld" with scenarios {
+  with_one_entry(() => {
+    write_entries([
+      ("WTU108552C", "MET-41"),
+      ("WTU777000K", "see WTU108552"),
+      ("WTU777000K", "KENT-7"),
+    ])
+    expect run_command("check WTU777OOOK")
+      == printed("strong\ncase: KENT-7\na case reference is withheld; ask a coordinator\n")
+    expect run_command("registry retire WTU777000K --case 'see WTU108552'") == printed("retired\n")
+    expect run_command("check WTU777OOOK") == printed("strong\ncase: KENT-7\n")
   })
 }
 
