@@ -36,13 +36,40 @@ def distance(a, b):
     return min(distance(a[1:], b[1:]) + cost, distance(a[1:], b) + 4, distance(a, b[1:]) + 4)
 
 
+def normal(text):
+    return text.upper().replace(" ", "").replace("-", "")
+
+
+def runs(text, length):
+    return [text[at : at + length] for at in range(len(text) - length + 1)]
+
+
+def shows(text, number, is_own):
+    if is_own:
+        parts = runs(number, 4) or [number]
+    else:
+        parts = [number] if len(number) in (6, 7) else runs(number, 8)
+    return any(part and part in text for part in parts)
+
+
+def is_telling(reference, entries):
+    readings = [normal, lambda text: "".join(filter(str.isalnum, normal(text)))]
+    return any(
+        shows(read(reference), read(number), case == reference)
+        for number, case in entries
+        for read in readings
+    )
+
+
 def expected_answer(entries, typed):
-    typed = typed.upper().replace(" ", "").replace("-", "")
+    typed = normal(typed)
     smallest = min(distance(number, typed) for number, _ in entries)
     if smallest > 3:
         return "weak\n" if smallest <= 8 else "none\n"
-    cases = [f"case: {case}\n" for number, case in entries if distance(number, typed) == smallest]
-    return ("strong\n" if smallest else "exact\n") + "".join(dict.fromkeys(cases))
+    cases = dict.fromkeys(case for number, case in entries if distance(number, typed) == smallest)
+    shown = [f"case: {case}\n" for case in cases if not is_telling(case, entries)]
+    notice = "a case reference is withheld; ask a coordinator\n" if len(shown) < len(cases) else ""
+    return ("strong\n" if smallest else "exact\n") + "".join(shown) + notice
 
 
 def misread(number):
@@ -76,6 +103,50 @@ def test_misread_numbers():
     write_registry(entries)
     strengths = {compare(entries, misread(rng.choice(numbers))) for _ in range(300)}
     assert strengths == {"exact", "strong", "weak", "none"}, strengths
+
+
+def draw_number():
+    chars = rng.choices(ALPHABET, k=rng.randint(4, 12))
+    return "".join(c + rng.choice([""] * 9 + ["/"]) for c in chars)
+
+
+def draw_reference(number):
+    """Takes all or a part of the number, as it is or punctuated afresh."""
+    part = number[rng.choice([0, 0, 1, 2]) : len(number) - rng.choice([0, 0, 1, 2])]
+    if rng.randrange(2):
+        part = "".join(c + rng.choice(["", "", " ", "-", "."]) for c in part.replace("/", ""))
+    part = rng.choice([part, part.lower()])
+    return (rng.choice(["", "#", "see "]) + part + rng.choice(["", "/27"])).strip() or "#"
+
+
+def compare_add(entries, added):
+    after = entries + [added]
+    if added in entries:
+        expected = ""
+    elif is_telling(added[1], after):
+        expected = "choose another"
+    else:
+        expected = "replace it first" if any(is_telling(c, [added]) for _, c in entries) else ""
+    code, output, error = run("registry", "add", added[0], f"--case={added[1]}")
+    refusal = error.rpartition("; ")[2].strip()
+    wanted = (1, "", expected) if expected else (0, "registered\n", "")
+    assert (code, output, refusal) == wanted, (entries, added, error)
+    return refusal
+
+
+def test_references_made_of_numbers():
+    refusals = set()
+    for _ in range(300):
+        numbers = [draw_number() for _ in range(3)]
+        cases = ["MET/1"] + [draw_reference(number) for number in numbers]
+        entries = [(number, rng.choice(cases)) for number in numbers + numbers[:1]]
+        write_registry(entries)
+        for number in numbers:
+            compare(entries, number)
+        added = entries.pop(rng.randrange(len(entries)))
+        write_registry(entries)
+        refusals.add(compare_add(entries, added))
+    assert refusals == {"", "choose another", "replace it first"}, refusals
 
 
 def many_entries():
@@ -121,6 +192,7 @@ def test_every_kind_of_tie():
 os.environ["FRAMECHECK_DATA"] = "data"
 test_every_pair_of_characters()
 test_misread_numbers()
+test_references_made_of_numbers()
 test_large_registry()
 test_every_kind_of_tie()
 test_number_in_many_cases()

@@ -80,6 +80,16 @@ pub fn look_up(registry: Registry, typed: FrameNumber) -> Answer {
     }
   }
 
+  // No case that's named holds eight characters in a row of any number, with its marks or without.
+  claim every reference in result.references {
+    every entry in registry.entries {
+      number = entry.number.chars()
+      legible = letters_and_digits(number)
+      (every at in 0..=number.size - 8 { not spells_out(reference, number[at..at + 8]) })
+        and every at in 0..=legible.size - 8 { not can_be_read_in(reference, legible[at..at + 8]) }
+    }
+  }
+
   // A stolen bicycle whose number is typed correctly is never missed, and no other is called exact.
   claim (result.strength == :exact) == registry.entries.any(entry => entry.number.equals(typed))
 
