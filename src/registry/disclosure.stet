@@ -32,8 +32,9 @@ pub spec fn shows_part(text: [Char], number: [Char]) -> Bool {
   any at in 0..=number.size - 4 { has_run(text, number[at..at + 4]) }
 }
 
-pub spec fn shows_whole(text: [Char], number: [Char]) -> Bool {
-  number.size >= 6 and has_run(text, number)
+pub spec fn shows_most(text: [Char], number: [Char]) -> Bool {
+  if number.size < 8 { return number.size >= 6 and has_run(text, number) }
+  any at in 0..=number.size - 8 { has_run(text, number[at..at + 8]) }
 }
 
 pub spec fn gives_away_own(reference: CaseReference, number: [Char]) -> Bool {
@@ -45,5 +46,5 @@ pub spec fn gives_away_other(reference: CaseReference, number: [Char]) -> Bool {
   claim if result { gives_away_own(reference, number) }
 
   text = normal_form(Str(reference))
-  shows_whole(text, number) or shows_whole(letters_and_digits(text), letters_and_digits(number))
+  shows_most(text, number) or shows_most(letters_and_digits(text), letters_and_digits(number))
 }

@@ -6,14 +6,11 @@ import /src/matching/distance { cheapest_edits, distance }
 import /src/matching/frame_number { FrameNumber, normalize }
 import /src/matching/spelling { is_normalizing_stable, normal_form }
 import ./case_reference { CaseReference }
-import ./disclosure {
-  gives_away_other, gives_away_own, letters_and_digits, shows_part, shows_whole,
-}
-import ./number_set { NumberSet }
+import ./disclosure { gives_away_other, gives_away_own, letters_and_digits, shows_part, shows_most }
+import ./run_set { RunSet, longest_telling_run, shortest_telling_number }
 
 // Less than this turns up in a case reference by chance.
 const shortest_telling_part = 4
-const shortest_telling_number = 6
 
 sealed Sealed
 
@@ -60,16 +57,16 @@ pub fn HiddenNumber.has_part_in(self, reference: CaseReference) -> Bool {
   has_part(text, chars) or has_part(without_marks(text), without_marks(chars))
 }
 
-pub fn HiddenNumber.is_whole_in(self, reference: CaseReference) -> Bool {
+pub fn HiddenNumber.is_mostly_in(self, reference: CaseReference) -> Bool {
   claim result == gives_away_other(reference, @chars())
 
   chars = @unsealed().chars
   text = normalize(Str(reference))
-  has_whole(text, chars) or has_whole(without_marks(text), without_marks(chars))
+  has_most(text, chars) or has_most(without_marks(text), without_marks(chars))
 }
 
-// Returns those of the references that hold the whole of any of the numbers.
-pub fn holding_whole(
+// Returns those of the references that would give any of the numbers away as another entry's.
+pub fn holding_most(
   numbers: [read HiddenNumber],
   references: Set<CaseReference>,
 ) -> Set<CaseReference> {
@@ -77,29 +74,15 @@ pub fn holding_whole(
     result.has(reference) == any number in numbers { gives_away_other(reference, number.chars()) }
   }
 
-  var with_marks = NumberSet(), without = NumberSet()
-  for at, number in numbers {
-    invariant every chars in with_marks.numbers {
-      any i in 0..at { numbers[i].chars() == chars }
-    }
-
-    invariant every chars in without.numbers {
-      any i in 0..at { letters_and_digits(numbers[i].chars()) == chars }
-    }
-
-    invariant every i in 0..at {
-      with_marks.numbers.has(numbers[i].chars())
-        and without.numbers.has(letters_and_digits(numbers[i].chars()))
-    }
-
+  var with_marks = RunSet(), without = RunSet()
+  for number in numbers {
     with_marks.add(number.unsealed().chars)
     without.add(without_marks(number.unsealed().chars))
   }
 
   references.filter(reference => {
     text = normalize(Str(reference))
-    with_marks.has_any_in(text, shortest_telling_number)
-      or without.has_any_in(without_marks(text), shortest_telling_number)
+    with_marks.has_any_in(text) or without.has_any_in(without_marks(text))
   })
 }
 
@@ -116,10 +99,11 @@ fn has_part(text: [Char], number: [Char]) -> Bool {
   not number.is_empty() and share_a_run(number, text, min(shortest_telling_part, number.size))
 }
 
-fn has_whole(text: [Char], number: [Char]) -> Bool {
-  claim result == shows_whole(text, number)
+fn has_most(text: [Char], number: [Char]) -> Bool {
+  claim result == shows_most(text, number)
 
-  number.size >= shortest_telling_number and share_a_run(number, text, number.size)
+  number.size >= shortest_telling_number
+    and share_a_run(number, text, min(longest_telling_run, number.size))
 }
 
 fn share_a_run(a: [Char], b: [Char], length: Size) -> Bool {

@@ -4,7 +4,7 @@ pub module
 import /src/matching/frame_number { FrameNumber }
 import ./case_reference { CaseReference }
 import ./disclosure { gives_away_other, gives_away_own }
-import ./hidden_number { HiddenNumber, holding_whole }
+import ./hidden_number { HiddenNumber, holding_most }
 
 // Makers reuse each other's numbers, and one theft can take several bicycles. So it takes both
 // fields to name an entry.
@@ -44,7 +44,7 @@ fn Entry.is_given_away_by(self, reference: CaseReference) -> Bool {
   if reference == @reference {
     @number.has_part_in(reference)
   } else {
-    @number.is_whole_in(reference)
+    @number.is_mostly_in(reference)
   }
 }
 
@@ -69,17 +69,17 @@ pub fn Registry.is_safe_to_show(self, reference: CaseReference) -> Bool {
 pub fn Registry.telling_among(self, references: Set<CaseReference>) -> Set<CaseReference> {
   claim every reference in references { result.has(reference) == @is_given_away_by(reference) }
 
-  var telling = holding_whole(@entries.map(entry => entry.number), references)
+  var telling = holding_most(@entries.map(entry => entry.number), references)
   prove every reference in references {
     telling.has(reference)
       == any entry in @entries { gives_away_other(reference, entry.number.chars()) }
   }
 
-  spec with_whole = telling
+  spec with_most = telling
   for at, entry in @entries {
     invariant every reference in references {
       telling.has(reference)
-        == (with_whole.has(reference) or any i in 0..at {
+        == (with_most.has(reference) or any i in 0..at {
           @entries[i].reference == reference
             and gives_away_own(reference, @entries[i].number.chars())
         })

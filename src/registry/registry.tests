@@ -47,6 +47,24 @@ test "another entry's number is telling from six characters on, wherever it stan
   expect registry_of([("202700", "MET-1"), ("GX77", reference)]) fails :telling_reference
 }
 
+test "eight in a row of another entry's number are telling, and seven aren't" {
+  number = "WTU108552C47"
+  at = each(0..=4)
+  bicycle = (number, "MET-1")
+  eight = "see {number[at..at + 8]}"
+  seven = "see {number[at..at + 7]} or {number[at + 1..at + 8]}"
+
+  expect registry_of([bicycle, ("GX77", eight)]) fails :telling_reference
+  expect registry_of([("GX77", eight), bicycle]) fails :given_away_by(_)
+  expect registry_of([bicycle, ("GX77", seven)]).entries.size == 2
+  expect registry_of([("GX77", seven), bicycle]).entries.size == 2
+}
+
+test "another entry's number of seven characters is telling only as a whole" {
+  expect registry_of([("AB12345", "MET-1"), ("GX77", "AB12345")]) fails :telling_reference
+  expect registry_of([("AB12345", "MET-1"), ("GX77", "AB1234 or B12345")]).entries.size == 2
+}
+
 test "marks hide another entry's number in neither the number nor the reference" {
   bicycle = (each("GX7712", "GX/77/12"), "MET-1")
   neighbor = ("WTU108552C", each("with GX7712", "with gx.7712"))
@@ -58,6 +76,7 @@ test "marks hide another entry's number in neither the number nor the reference"
 test "a number's marks still count toward a telling length" {
   expect registry_of([("12/34567", "MET 12/3")]) fails :telling_reference
   expect registry_of([("12/345", "MET-1"), ("GX77", "with 12/345")]) fails :telling_reference
+  expect registry_of([("12/34/56789", "MET-1"), ("GX77", "12/34/56")]) fails :telling_reference
 }
 
 test "a number that's mostly marks doesn't make every reference telling" {
