@@ -182,6 +182,7 @@ def test_every_kind_of_tie():
             ([f"KENT/{at:b}".replace("0", "x") for at in range(100_000)], None),
             (["KENT/1"], None),
             ([f"with {number}" for number, _ in others], "a case reference is withheld"),
+            ([f"with {number[2:]}" for number, _ in others], "a case reference is withheld"),
         ]:
             ties = itertools.islice(zip(itertools.cycle(numbers), itertools.cycle(cases)), 100_000)
             write_registry(others + list(ties))

@@ -8,6 +8,7 @@ import /src/matching/spelling { is_normalizing_stable, normal_form }
 import ./case_reference { CaseReference }
 import ./disclosure { gives_away_other, gives_away_own, letters_and_digits, shows_part, shows_most }
 import ./run_set { RunSet, longest_telling_run, shortest_telling_number }
+import ./sieve { Sieve }
 
 // Less than this turns up in a case reference by chance.
 const shortest_telling_part = 4
@@ -74,16 +75,29 @@ pub fn holding_most(
     result.has(reference) == any number in numbers { gives_away_other(reference, number.chars()) }
   }
 
+  // Keeping every run of every number would take several times the registry's own memory.
+  sieve = sieve_of(references)
   var with_marks = RunSet(), without = RunSet()
   for number in numbers {
-    with_marks.add(number.unsealed().chars)
-    without.add(without_marks(number.unsealed().chars))
+    with_marks.add(number.unsealed().chars, sieve)
+    without.add(without_marks(number.unsealed().chars), sieve)
   }
 
   references.filter(reference => {
     text = normalize(Str(reference))
     with_marks.has_any_in(text) or without.has_any_in(without_marks(text))
   })
+}
+
+fn sieve_of(references: Set<CaseReference>) -> Sieve {
+  var sieve = Sieve(references.map(reference => Str(reference).size).sum())
+  for reference in references {
+    text = normalize(Str(reference))
+    sieve.add(text)
+    sieve.add(without_marks(text))
+  }
+
+  sieve
 }
 
 // A reader sees through marks, so texts are compared both with them and without.

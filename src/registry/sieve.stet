@@ -1,0 +1,47 @@
+// A rough record of what some texts have in them. It tells cheaply that a run of characters is in
+// none of them. It may let other runs through too, but never stops one that's there.
+
+import bitset { BitSet }
+
+// A run is known by its first few characters.
+pub const start_size = 6
+
+// With these sizes, about one run in sixteen gets through by chance, or fewer.
+const slots_per_char = 16
+const spare_slots = 65536
+
+type SlotCount = Int where it > 0
+
+pub type Sieve { starts: BitSet, slot_count: SlotCount }
+
+// `room` is about how many characters will be added. It only affects how much gets through.
+pub fn Sieve.new(room: Size) -> Sieve {
+  Sieve { starts: BitSet(), slot_count: room * slots_per_char + spare_slots }
+}
+
+pub fn Sieve.add(edit self, text: [Char]) {
+  for at in 0..text.size - start_size + 1 {
+    @starts.add(slot_of(text[at..at + start_size], @slot_count))
+  }
+}
+
+pub fn Sieve.lets_through(self, run: [Char]) -> Bool {
+  require run.size >= start_size
+
+  @starts.has(slot_of(run[..start_size], @slot_count))
+}
+
+fn slot_of(start: [Char], slot_count: SlotCount) -> Size {
+  var hash: u64 = 0
+  for c in start { hash = (hash +% u64(Int(c))) *% 0x9e3779b97f4a7c15 }
+  Int(hash >> 16) % slot_count
+}
+
+test "runs that were added get through, and few others do" {
+  var sieve = Sieve(9000)
+  for n in 0..1000 { sieve.add("#{n.zero_pad(6)}##".char_list()) }
+
+  for n in 0..1000 { expect sieve.lets_through("{n.zero_pad(6)}##".char_list()) }
+  others = List.filled_by(1000, n => (1000 + n).zero_pad(6).char_list())
+  expect others.count(run => sieve.lets_through(run)) <= 1000 / 16
+}
