@@ -194,6 +194,27 @@ test "a saved reference with eight in a row of another number is withheld" with 
   })
 }
 
+test "a reference that's its own number in look-alikes is refused, or withheld" with scenarios {
+  (number, reference) = each(("SN5501", "5N55O1"), ("GX1001", "ref 6x/io/ol"))
+  with_one_entry(() => {
+    expect run_command("registry add {number} --case '{reference}'")
+      == failed(1, "that case reference would give a frame number away; choose another")
+    expect read_file(registry_file) == one_entry
+
+    write_entries([(number, reference)])
+    expect run_command("check {number}")
+      == printed("exact\na case reference is withheld; ask a coordinator\n")
+    expect run_command("registry retire {number} --case '{reference}'") == printed("retired\n")
+  })
+}
+
+test "look-alikes don't chain, so D doesn't stand for 8" with scenarios {
+  with_one_entry(() => {
+    expect run_command("registry add GX1881 --case GXIDDI") == printed("registered\n")
+    expect run_command("check GX1881") == printed("exact\ncase: GXIDDI\n")
+  })
+}
+
 test "a second case is refused, and doesn't replace the first" with scenarios {
   command = each("add GX77", "retire WTU108552C")
   with_one_entry(() => {
