@@ -44,8 +44,14 @@ def runs(text, length):
     return [text[at : at + length] for at in range(len(text) - length + 1)]
 
 
+def resembles(run, number):
+    return all(a == b or look_alike(a, b) for a, b in zip(run, number))
+
+
 def shows(text, number, is_own):
     if is_own:
+        if len(number) >= 6 and any(resembles(run, number) for run in runs(text, len(number))):
+            return True
         parts = runs(number, 4) or [number]
     else:
         parts = [number] if len(number) in (6, 7) else runs(number, 8)
@@ -110,9 +116,15 @@ def draw_number():
     return "".join(c + rng.choice([""] * 9 + ["/"]) for c in chars)
 
 
+def in_look_alikes(text):
+    return "".join(rng.choice([b for b in ALPHABET if look_alike(a, b)] or [a]) for a in text)
+
+
 def draw_reference(number):
-    """Takes all or a part of the number, as it is or punctuated afresh."""
+    """Takes all or a part of the number, which may be misread, even twice, or punctuated afresh."""
     part = number[rng.choice([0, 0, 1, 2]) : len(number) - rng.choice([0, 0, 1, 2])]
+    for _ in range(rng.choice([0, 0, 1, 1, 2])):
+        part = in_look_alikes(part)
     if rng.randrange(2):
         part = "".join(c + rng.choice(["", "", " ", "-", "."]) for c in part.replace("/", ""))
     part = rng.choice([part, part.lower()])
@@ -136,7 +148,7 @@ def compare_add(entries, added):
 
 def test_references_made_of_numbers():
     refusals = set()
-    for _ in range(300):
+    for _ in range(600):
         numbers = [draw_number() for _ in range(3)]
         cases = ["MET/1"] + [draw_reference(number) for number in numbers]
         entries = [(number, rng.choice(cases)) for number in numbers + numbers[:1]]
@@ -147,6 +159,13 @@ def test_references_made_of_numbers():
         write_registry(entries)
         refusals.add(compare_add(entries, added))
     assert refusals == {"", "choose another", "replace it first"}, refusals
+
+
+def test_every_pair_in_a_reference():
+    for c, length in itertools.product(ALPHABET, [5, 6]):
+        entries = [(c * length, other * length) for other in ALPHABET]
+        write_registry(entries)
+        compare(entries, c * length)
 
 
 def many_entries():
@@ -194,6 +213,7 @@ os.environ["FRAMECHECK_DATA"] = "data"
 test_every_pair_of_characters()
 test_misread_numbers()
 test_references_made_of_numbers()
+test_every_pair_in_a_reference()
 test_large_registry()
 test_every_kind_of_tie()
 test_number_in_many_cases()

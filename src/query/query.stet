@@ -3,9 +3,12 @@ pub module
 
 import /src/matching/distance { zero_only_if_equal }
 import /src/matching/frame_number { FrameNumber }
+import /src/matching/spelling { normal_form }
 import /src/matching/strength { Strength }
 import /src/registry/case_reference { CaseReference }
-import /src/registry/disclosure { can_be_read_in, letters_and_digits, spells_out }
+import /src/registry/disclosure {
+  can_be_read_in, differs_everywhere, letters_and_digits, spells_out,
+}
 import /src/registry/registry { Entry, Registry }
 import ./findings {
   cases_among, cases_to_show, distance_of, expected_output, is_case_withheld, is_hit, is_nearest,
@@ -87,6 +90,19 @@ pub fn look_up(registry: Registry, typed: FrameNumber) -> Answer {
       legible = letters_and_digits(number)
       (every at in 0..=number.size - 8 { not spells_out(reference, number[at..at + 8]) })
         and every at in 0..=legible.size - 8 { not can_be_read_in(reference, legible[at..at + 8]) }
+    }
+  }
+
+  // No case that's named could be misread as its own number, if that has six characters or more.
+  claim every reference in result.references {
+    every entry in registry.entries {
+      text = normal_form(Str(reference))
+      number = entry.number.chars()
+      legible = letters_and_digits(number)
+      if entry.reference == reference {
+        (number.size < 6 or differs_everywhere(text, number))
+          and (legible.size < 6 or differs_everywhere(letters_and_digits(text), legible))
+      }
     }
   }
 

@@ -3,6 +3,7 @@
 pub module
 
 import unicode
+import /src/matching/costs { edit_cost, substitution_cost }
 import /src/matching/spelling { normal_form }
 import ./case_reference { CaseReference }
 
@@ -23,6 +24,13 @@ pub spec fn letters_and_digits(chars: [Char]) -> [Char] {
 // Whether a reader finds these characters in the reference, however it's punctuated.
 pub spec fn can_be_read_in(reference: CaseReference, chars: [Char]) -> Bool {
   has_run(letters_and_digits(normal_form(Str(reference))), chars)
+}
+
+// Whether the number, wherever it's laid along the text, meets a character that's plainly wrong.
+pub spec fn differs_everywhere(text: [Char], number: [Char]) -> Bool {
+  every at in 0..=text.size - number.size {
+    any i in 0..number.size { substitution_cost(text[at + i], number[i]) == edit_cost }
+  }
 }
 
 pub spec fn shows_part(text: [Char], number: [Char]) -> Bool {
