@@ -6,10 +6,10 @@
 2. **What counts as "any part" of a number?** Nearly every case reference shares a digit with some
    number, so this can't mean one character. Here a reference *gives a number away* if it holds four
    characters in a row of its own entry's number (all of it, if it's shorter), or eight in a row of
-   any other (all of it, if it has six or seven). Less than that happens by chance. Both
+   any other (all of it, if it has six or seven). So does all of its own number, of six characters or
+   more, in likely misreadings. Less than that happens by chance. They
    are compared without case, spaces and dashes, and then again by their letters and digits alone,
-   so `WTU/108/552` gives WTU108552C away. A reference in look-alikes or wide forms, such as
-   `GXIOOI` for GX1001, is still shown.
+   so `WTU/108/552` gives WTU108552C away. A reference in wide forms is still shown.
 3. **Who may read the registry, and who is a coordinator?** The spec has no accounts, so that's left
    to the permissions of the registry's file. Whoever can read that file has the list. Queries aren't
    rationed either, so someone with a close guess and many tries can work out a number from the

@@ -3,7 +3,7 @@
 pub module
 
 import unicode
-import /src/matching/costs { edit_cost, substitution_cost }
+import /src/matching/costs { edit_cost, is_likely_misreading, substitution_cost }
 import /src/matching/spelling { normal_form }
 import ./case_reference { CaseReference }
 
@@ -45,9 +45,20 @@ pub spec fn shows_most(text: [Char], number: [Char]) -> Bool {
   any at in 0..=number.size - 8 { has_run(text, number[at..at + 8]) }
 }
 
+pub spec fn shows_look_alike(text: [Char], number: [Char]) -> Bool {
+  number.size >= 6 and any at in 0..=text.size - number.size {
+    every i in 0..number.size {
+      text[at + i] == number[i] or is_likely_misreading(text[at + i], number[i])
+    }
+  }
+}
+
 pub spec fn gives_away_own(reference: CaseReference, number: [Char]) -> Bool {
   text = normal_form(Str(reference))
-  shows_part(text, number) or shows_part(letters_and_digits(text), letters_and_digits(number))
+  shows_part(text, number)
+    or shows_part(letters_and_digits(text), letters_and_digits(number))
+    or shows_look_alike(text, number)
+    or shows_look_alike(letters_and_digits(text), letters_and_digits(number))
 }
 
 pub spec fn gives_away_other(reference: CaseReference, number: [Char]) -> Bool {

@@ -2,11 +2,14 @@
 pub module
 
 import unicode
+import /src/matching/costs { is_likely_misreading }
 import /src/matching/distance { cheapest_edits, distance }
 import /src/matching/frame_number { FrameNumber, normalize }
 import /src/matching/spelling { is_normalizing_stable, normal_form }
 import ./case_reference { CaseReference }
-import ./disclosure { gives_away_other, gives_away_own, letters_and_digits, shows_part, shows_most }
+import ./disclosure {
+  gives_away_other, gives_away_own, letters_and_digits, shows_look_alike, shows_most, shows_part,
+}
 import ./run_set { RunSet, longest_telling_run, shortest_telling_number }
 import ./sieve { Sieve }
 
@@ -50,12 +53,12 @@ pub fn HiddenNumber.distance_to(self, other: FrameNumber) -> Int {
   distance(@unsealed(), other)
 }
 
-pub fn HiddenNumber.has_part_in(self, reference: CaseReference) -> Bool {
+pub fn HiddenNumber.is_legible_in(self, reference: CaseReference) -> Bool {
   claim result == gives_away_own(reference, @chars())
 
   chars = @unsealed().chars
   text = normalize(Str(reference))
-  has_part(text, chars) or has_part(without_marks(text), without_marks(chars))
+  is_legible(text, chars) or is_legible(without_marks(text), without_marks(chars))
 }
 
 pub fn HiddenNumber.is_mostly_in(self, reference: CaseReference) -> Bool {
@@ -107,10 +110,35 @@ fn without_marks(chars: [Char]) -> List<Char> {
   chars.filter(c => unicode.is_letter(c) or unicode.is_digit(c))
 }
 
+fn is_legible(text: [Char], number: [Char]) -> Bool {
+  has_part(text, number) or has_look_alike(text, number)
+}
+
 fn has_part(text: [Char], number: [Char]) -> Bool {
   claim result == shows_part(text, number)
 
   not number.is_empty() and share_a_run(number, text, min(shortest_telling_part, number.size))
+}
+
+fn has_look_alike(text: [Char], number: [Char]) -> Bool {
+  claim result == shows_look_alike(text, number)
+
+  if number.size < shortest_telling_number { return false }
+  for at in 0..=text.size - number.size {
+    if looks_like(text[at..at + number.size], number) { return true }
+  }
+
+  false
+}
+
+fn looks_like(run: [Char], number: [Char]) -> Bool {
+  require run.size == number.size
+
+  for at, c in number {
+    if run[at] != c and not is_likely_misreading(run[at], c) { return false }
+  }
+
+  true
 }
 
 fn has_most(text: [Char], number: [Char]) -> Bool {

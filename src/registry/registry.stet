@@ -42,7 +42,7 @@ fn Entry.is_given_away_by(self, reference: CaseReference) -> Bool {
   claim result == gives_away(reference, @number.chars(), @reference)
 
   if reference == @reference {
-    @number.has_part_in(reference)
+    @number.is_legible_in(reference)
   } else {
     @number.is_mostly_in(reference)
   }
@@ -85,7 +85,7 @@ pub fn Registry.telling_among(self, references: Set<CaseReference>) -> Set<CaseR
         })
     }
 
-    if references.has(entry.reference) and entry.number.has_part_in(entry.reference) {
+    if references.has(entry.reference) and entry.number.is_legible_in(entry.reference) {
       telling.add(entry.reference)
     }
   }

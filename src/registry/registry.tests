@@ -29,6 +29,28 @@ test "a reference can't hold four characters in a row of its own number" {
 expect registry_of([("WTU108552C", "WTU/x/108/x/552")]).entries.size == 1
 expect registry_of([("77", "MET-177")]) fails :telling_reference
 
+test "a reference can't hold all of its own number in look-alikes" {
+  entry = each(
+    ("SN5501", "SM5S0I"),
+    ("SN5501", "x 5m-ss.ql/27"),
+    ("SN/55/01", "5N55O1"),
+    ("12/345", "IZ/8AS"),
+  )
+  expect registry_of([entry]) fails :telling_reference
+}
+
+test "look-alikes are allowed for a short number, or for less than all of one" {
+  entry = each(("SN550", "5MSSO"), ("12/345", "IZ8AS"), ("SN55012", "5MSSOI"), ("SN5501", "5MSXOI"))
+  expect registry_of([entry]).entries.size == 1
+}
+
+test "look-alikes count for each of a case's numbers, and for no other" {
+  first = ("GX77", "5N55O1")
+  expect registry_of([first, ("SN5501", "5N55O1")]) fails :telling_reference
+  expect registry_of([first, ("SN5501", "MET-1")]).entries.size == 2
+  expect registry_of([("SN5501", "MET-1"), first]).entries.size == 2
+}
+
 test "a reference can't hold another entry's number, whichever is added first" {
   bicycle = ("GX7712", "MET-1")
   neighbor = ("WTU108552C", "with gx-7712")
