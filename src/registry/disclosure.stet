@@ -41,11 +41,16 @@ pub spec fn shows_part(text: [Char], number: [Char]) -> Bool {
 }
 
 pub spec fn shows_most(text: [Char], number: [Char]) -> Bool {
+  claim if number.size >= 6 and has_run(text, number) { result }
+  claim if result { shows_part(text, number) }
+
   if number.size < 8 { return number.size >= 6 and has_run(text, number) }
   any at in 0..=number.size - 8 { has_run(text, number[at..at + 8]) }
 }
 
 pub spec fn shows_look_alike(text: [Char], number: [Char]) -> Bool {
+  claim result or number.size < 6 or differs_everywhere(text, number)
+
   number.size >= 6 and any at in 0..=text.size - number.size {
     every i in 0..number.size {
       text[at + i] == number[i] or is_likely_misreading(text[at + i], number[i])

@@ -81,7 +81,13 @@ pub fn holding_most(
   // Keeping every run of every number would take several times the registry's own memory.
   sieve = sieve_of(references)
   var with_marks = RunSet(), without = RunSet()
-  for number in numbers {
+  for at, number in numbers {
+    invariant every reference in references {
+      text = normal_form(Str(reference))
+      (with_marks.meets(text) or without.meets(letters_and_digits(text)))
+        == any i in 0..at { gives_away_other(reference, numbers[i].chars()) }
+    }
+
     with_marks.add(number.unsealed().chars, sieve)
     without.add(without_marks(number.unsealed().chars), sieve)
   }
@@ -93,7 +99,12 @@ pub fn holding_most(
 }
 
 fn sieve_of(references: Set<CaseReference>) -> Sieve {
-  var sieve = Sieve(references.map(reference => Str(reference).size).sum())
+  claim every reference in references {
+    text = normal_form(Str(reference))
+    result.covers(text) and result.covers(letters_and_digits(text))
+  }
+
+  var sieve = Sieve(references.size)
   for reference in references {
     text = normalize(Str(reference))
     sieve.add(text)

@@ -2,24 +2,37 @@
 // none of them. It may let other runs through too, but never stops one that's there.
 
 import bitset { BitSet }
+import ./disclosure { has_run }
 
 // A run is known by its first few characters.
 pub const start_size = 6
 
-// With these sizes, about one run in sixteen gets through by chance, or fewer.
-const slots_per_char = 16
+// With texts as long as a typical case reference, about one run in twenty gets through by chance.
+const slots_per_text = 256
 const spare_slots = 65536
 
 type SlotCount = Int where it > 0
 
 pub type Sieve { starts: BitSet, slot_count: SlotCount }
 
-// `room` is about how many characters will be added. It only affects how much gets through.
-pub fn Sieve.new(room: Size) -> Sieve {
-  Sieve { starts: BitSet(), slot_count: room * slots_per_char + spare_slots }
+// `text_count` is how many texts will be added. It only affects how much gets through by chance.
+pub fn Sieve.new(text_count: Size) -> Sieve {
+  Sieve { starts: BitSet(), slot_count: text_count * slots_per_text + spare_slots }
+}
+
+// Whether every run of the text gets through.
+pub spec fn Sieve.covers(self, text: [Char]) -> Bool {
+  every at in 0..=text.size - start_size {
+    @starts.has(slot_of(text[at..at + start_size], @slot_count))
+  }
 }
 
 pub fn Sieve.add(edit self, text: [Char]) {
+  claim @covers(text)
+  claim every other: [Char] {
+    if (old self).covers(other) { @covers(other) }
+  }
+
   for at in 0..text.size - start_size + 1 {
     @starts.add(slot_of(text[at..at + start_size], @slot_count))
   }
@@ -27,6 +40,10 @@ pub fn Sieve.add(edit self, text: [Char]) {
 
 pub fn Sieve.lets_through(self, run: [Char]) -> Bool {
   require run.size >= start_size
+
+  claim every text: [Char] {
+    if @covers(text) and has_run(text, run) { result }
+  }
 
   @starts.has(slot_of(run[..start_size], @slot_count))
 }
@@ -38,10 +55,10 @@ fn slot_of(start: [Char], slot_count: SlotCount) -> Size {
 }
 
 test "runs that were added get through, and few others do" {
-  var sieve = Sieve(9000)
+  var sieve = Sieve(1000)
   for n in 0..1000 { sieve.add("#{n.zero_pad(6)}##".char_list()) }
 
   for n in 0..1000 { expect sieve.lets_through("{n.zero_pad(6)}##".char_list()) }
   others = List.filled_by(1000, n => (1000 + n).zero_pad(6).char_list())
-  expect others.count(run => sieve.lets_through(run)) <= 1000 / 16
+  expect others.count(run => sieve.lets_through(run)) <= 1000 / 20
 }
