@@ -45,8 +45,6 @@ pub fn RunSet.has_any_in(self, text: [Char]) -> Bool {
   claim result == @meets(text)
 
   for length in shortest_telling_number..longest_telling_run + 1 {
-    invariant every run in @runs { run.size >= length or not has_run(text, run) }
-
     for at in 0..text.size - length + 1 {
       invariant every run in @runs {
         run.size != length or every i in 0..at { text[i..i + run.size] != run }
