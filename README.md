@@ -19,6 +19,10 @@ Build it with `stet build -o tmp/framecheck`, and put that file on your PATH.
     $ framecheck check WTU108552C
     none
 
+**Type a number in the plain characters that are stamped on the frame.** A wide `Ｗ`, a Cyrillic `В`
+for `B`, or an accent that's typed apart from its letter counts as a wrong character, and a stolen
+bicycle may then come out as weak or none.
+
 Quote a number that has spaces. The exit code is 0 for any answer, 1 for a change that's refused,
 2 for a mistake in the command line, and 3 if the registry or the output can't be read or written.
 
@@ -41,6 +45,38 @@ nearest entry decides.
 The likely misreadings, in either direction, are 0/O, 0/D, 0/Q, 0/8, 1/I, 1/L, 1/7, 2/Z, 3/8, 4/A,
 5/S, 5/6, 6/G, 6/8, 7/T, 8/B, C/G, E/F, I/L, M/N, O/D, O/Q, P/R and U/V.
 
+## Case references that give a number away
+Anyone who runs `check` may see a case reference. It gives a number away if it holds:
+- four characters in a row of its own entry's number, or all of a shorter one
+- all of its own entry's number, of six characters or more, with each character as it is or as a
+  likely misreading, such as `5N55O1` for SN5501. Misreadings don't chain: D stands for 0, not for
+  8.
+- eight characters in a row of another entry's number, or all of one that has six or seven
+
+They're compared without case, spaces and dashes, and then by letters and digits alone. `add`
+refuses whichever entry comes second. If such a reference is in the file all the same, `check` gives
+the strength and says that a reference is withheld.
+
+**No rule catches every disguise,** so never make a reference out of a frame number. These still get
+through:
+- up to seven characters in a row of a longer number of another entry, and all of one that has five
+  or fewer
+- another entry's number in look-alikes
+- its own number in look-alikes, if it has five characters or fewer, if a character is left out, or
+  if one is swapped for something that isn't a listed misreading
+- any number in short pieces with letters or digits between them, or spread over several references
+- any number backwards, in words, in a code, in wide forms or in another alphabet
+
+**If a genuine police reference is refused by chance,** changing its punctuation won't help. Agree
+on another name for the case with the police contact, such as `KENT-KESTREL`, and register the
+bicycle under that. Keep the police's own reference where volunteers can't see it.
+
+If the refusal says "replace it first", the reference to change is the older one that it names. Add
+each of that case's bicycles under a new name, retire their old entries, and then repeat your `add`.
+Replace a withheld reference in the same way. Where the old reference holds most of the bicycle's
+own number, you may have to retire it first. Then add it again at once, since it matches nothing in
+between.
+
 ## What's proved, and what isn't
 Proved, of the distance:
 - It's the cost of the cheapest edits, and is the same in both directions. A likely misreading costs
@@ -54,9 +90,11 @@ Proved, of a query:
   is never weaker. It's exact just when the number is registered.
 - A match is strong or exact just when the numbers differ by nothing but likely misreadings, three
   at most. Only then are cases named: those of all the nearest entries, each once and oldest first.
-- A case is withheld just when its reference would give a number away (NOTES.md says which do). So
-  none that's named spells out its own number, or any other of six characters or more. However it's
-  punctuated, none shows four letters or digits in a row of its own number.
+- A case is withheld just when its reference would give a number away by the rules above. So none
+  that's named spells out its own number, any other of six characters or more, or eight characters
+  in a row of any number. However it's punctuated, none shows four letters or digits in a row of its
+  own number, eight of any other, or all of its own in likely misreadings, if that has six or more.
+  Which pairs are likely misreadings is only tested.
 - An answer is the strength, those cases and whether any was withheld, and nothing else. Two queries
   that agree on those print the same bytes, whatever numbers are registered or were typed.
 - An answer comes only from a file that was read and understood. Once the file has been read, a
@@ -82,4 +120,5 @@ Only tested:
 - that `add` and `retire` apply their change to the file, including through crashes and simultaneous
   commands, and that a damaged file is recognized and isn't overwritten
 - a registry of 100,000 entries, and as many again that tie for nearest. With a million, a command
-  took under two seconds and about 300 MB.
+  took under two seconds and about 300 MB. Where half of them or more tied, a query took from 2 to 7
+  seconds, and up to 1.1 GB if every tied reference held a long number.

@@ -134,6 +134,17 @@ test "a number that a reference gives away is accepted once that's replaced" wit
   })
 }
 
+test "a saved reference with most of its own number is retired, and then replaced" with scenarios {
+  with_one_entry(() => {
+    write_entries([("WTU108552C", "WTU108552")])
+    expect run_command("registry add WTU108552C --case MET-41")
+      == failed(1, "the case reference WTU108552 would give that number away; replace it first")
+
+    expect run_command("registry retire WTU108552C --case WTU108552") == printed("retired\n")
+    expect run_command("registry add WTU108552C --case MET-41") == printed("registered\n")
+  })
+}
+
 test "a telling reference in a hand-written registry is withheld" with scenarios {
   with_one_entry(() => {
     write_file(registry_file, one_entry.replace("MET-41", "bike 108552"))
@@ -369,7 +380,7 @@ type Step = add(Bicycle, Theft) | retire(Bicycle, Theft)
 type Steps = List<Step> where it.size <= 12
 data ModelEntry { number: Text, theft: Theft }
 
-// Worked out by hand from NOTES.md. All four numbers start with AB12.
+// Worked out by hand from README.md. All four numbers start with AB12.
 fn is_telling(theft: Theft, entry: ModelEntry) -> Bool {
   match theft {
     :first | :second => false

@@ -1,4 +1,4 @@
-// When a case reference gives a number away, as NOTES.md words it. This is for claims, and is kept
+// When a case reference gives a number away, as README.md words it. This is for claims, and is kept
 // apart from the code that looks for such references, so that one slip can't change both.
 pub module
 
