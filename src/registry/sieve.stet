@@ -5,7 +5,7 @@ import bitset { BitSet }
 import ./disclosure { has_run }
 
 // A run is known by its first few characters.
-pub const start_size = 6
+const start_size = 6
 
 // With texts as long as a typical case reference, about one run in twenty gets through by chance.
 const slots_per_text = 256
@@ -15,7 +15,7 @@ type SlotCount = Int where it > 0
 
 pub type Sieve { starts: BitSet, slot_count: SlotCount }
 
-// `text_count` is how many texts will be added. It only affects how much gets through by chance.
+// `text_count` is about how many texts will be added. It only affects what gets through by chance.
 pub fn Sieve.new(text_count: Size) -> Sieve {
   Sieve { starts: BitSet(), slot_count: text_count * slots_per_text + spare_slots }
 }
