@@ -49,8 +49,7 @@ The likely misreadings, in either direction, are 0/O, 0/D, 0/Q, 0/8, 1/I, 1/L, 1
 Anyone who runs `check` may see a case reference. It gives a number away if it holds:
 - four characters in a row of its own entry's number, or all of a shorter one
 - all of its own entry's number, of six characters or more, with each character as it is or as a
-  likely misreading, such as `5N55O1` for SN5501. Misreadings don't chain: D stands for 0, not for
-  8.
+  likely misreading, such as `5N55O1` for SN5501. Misreadings don't chain: D stands for 0, not 8.
 - eight characters in a row of another entry's number, or all of one that has six or seven
 
 They're compared without case, spaces and dashes, and then by letters and digits alone. `add`
@@ -120,5 +119,5 @@ Only tested:
 - that `add` and `retire` apply their change to the file, including through crashes and simultaneous
   commands, and that a damaged file is recognized and isn't overwritten
 - a registry of 100,000 entries, and as many again that tie for nearest. With a million, a command
-  took under two seconds and about 300 MB. Where half of them or more tied, a query took from 2 to 7
-  seconds, and up to 1.1 GB if every tied reference held a long number.
+  took under two seconds and about 300 MB. Where half of them or more tied, a query took up to about
+  7 seconds, and up to 1.1 GB if every tied reference held a long number.
