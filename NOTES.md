@@ -12,20 +12,28 @@ None.
    the distance is the same in both directions.
 3. A likely misreading never costs more than an ordinary substitution.
 4. The strength depends only on the smallest distance, and a smaller one is never weaker.
-5. If I read a stolen bicycle's number correctly, or with a few likely misreadings, I get a case
-   reference, or am told that it's withheld. I never get one for a number that differs in any other
-   way.
+5. If I read a stolen bicycle's number correctly, or with up to three places that are a likely
+   misreading or a `?`, I get a case reference, or am told that it's withheld. That's so long as I
+   keep to the limits on `?`, and a saved `?` counts as such a place too. I never get one for a
+   number that differs in any other way.
 6. I'm never told "none" because the registry couldn't be read.
 7. An entry stays in the registry until a coordinator retires that very entry, whatever crashes and
    whoever else is working. After that it matches nothing.
 8. A reference that gives no number away is accepted, and is shown as it was saved.
+9. Where no saved number has a `?`: if I type a stolen bicycle's number correctly but for one or two
+   `?`, within the limits, the answer is strong, never exact, and I get its case or am told that one
+   is withheld.
+10. No answer or error shows what is under a `?`. Whether I'm told that too little is readable
+    depends only on what I typed, and whether I get the warning only on that and the strength.
+11. Nobody may trawl the registry with `?`. `check` takes two at most, and then only with six other
+    characters or more. `add` takes none.
 
 ## Other rules
 - An exact match gives the case, as a strong one does.
 - The permissions of the registry's file decide who is a coordinator. Queries aren't rationed, so
   someone with a close guess and many tries can work out a number from the strengths.
 - The costs, and the limits of strong and weak, are those in README.md. Strong is for likely
-  misreadings alone, because bicycles from one batch differ by a digit.
+  misreadings and `?` alone, because bicycles from one batch differ by a digit.
 - Wide forms, other alphabets and separate accents count as wrong characters. Case goes letter by
   letter, in no particular language, so `ß` isn't `SS`, and `ı` is read as `I` while `İ` isn't.
 - A frame number needs a character that isn't a space or a dash. Case, spaces and dashes are
@@ -33,13 +41,15 @@ None.
   as `/` and `.`, count as characters.
 - `check` and `add` refuse a number with anything else that can't be printed, such as a control code
   or a byte that isn't UTF-8. `retire` accepts it, in case the file has one.
+- A number that breaks a rule on `?` gets that rule's error, whatever else is wrong with it, with
+  the case reference or with the registry.
 - An entry is a number and a case reference together. A number may be in several cases, and a case
   may have several numbers. `retire` needs both, and a near miss retires nothing. A command takes
   one entry, so a second `--case` is refused.
 - A case reference is one printable line, with something visible in it. It's trimmed, and otherwise
   compared exactly.
-- Adding an entry that's already there succeeds and changes nothing. Retiring one that isn't there
-  is refused. A retired entry is erased.
+- Adding an entry that's already there succeeds and changes nothing, unless its number has a `?`.
+  Retiring one that isn't there is refused. A retired entry is erased.
 - If several entries are equally near, each of their cases is named once, oldest entry first.
 - A reference is its *own* for every number in its case. In the comparison by letters and digits
   alone, a number's length is counted that way too, so `IZ/8AS` gives 12/345 away and `IZ8AS`
