@@ -32,14 +32,27 @@ Case is cli.Cli { reference as "--case REFERENCE" }
 table BadArgument | message: Str {
   number          | "a frame number needs more than spaces and dashes"
   garbled_number  | "that frame number has a character that can't be printed; type it again"
+  partial_number  | "only a whole frame number can be registered"
   reference       | "a case reference has to be one line of printable text"
 }
 
-// A control code or a byte of another encoding isn't on any frame, and would spoil the match.
 fn read_number(written: Str) -> FrameNumber {
   number = read_any_number(written)
-  if not number.chars.all(c => unicode.is_printable(c)) { fail BadArgument.garbled_number }
+  refuse_garbled(number)
   number
+}
+
+// A registered ? would flag a whole batch of bicycles for good.
+fn read_number_to_add(written: Str) -> FrameNumber {
+  number = read_any_number(written)
+  if not number.is_whole() { fail BadArgument.partial_number }
+  refuse_garbled(number)
+  number
+}
+
+// A control code or a byte of another encoding isn't on any frame, and would spoil the match.
+fn refuse_garbled(number: FrameNumber) {
+  if not number.chars.all(c => unicode.is_printable(c)) { fail BadArgument.garbled_number }
 }
 
 fn Case.read_reference(self) -> CaseReference {
@@ -105,7 +118,7 @@ fn run(command: Command) {
 
   match command {
     :check(number) => check_number(read_number(number.text()))
-    :registry(:add(number, case)) => add(read_number(number), case.read_reference())
+    :registry(:add(number, case)) => add(read_number_to_add(number), case.read_reference())
     :registry(:retire(number, case)) => retire(read_any_number(number), case.read_any_reference())
   }
 }

@@ -291,6 +291,46 @@ test "no character that can be seen is refused in a number" {
   }
 }
 
+const not_whole = "only a whole frame number can be registered"
+
+test "a number with a ? can't be registered, whatever else is wrong" with scenarios {
+  number = each("GX40?17799", "?", "WTU108552C?", "WTU1???52C", "GX40?17799\u{1d}")
+  with_one_entry(() => {
+    expect run_command("registry add {number} --case {each("KENT-7", "GX40", "' '")}")
+      == failed(2, not_whole)
+    expect read_file(registry_file) == one_entry
+  })
+}
+
+test "a number with a ? starts no registry" with scenarios {
+  with_no_registry(() => {
+    expect run_command("registry add GX40?17799 --case KENT-7") == failed(2, not_whole)
+    expect read_file(registry_file) is none
+  })
+}
+
+test "a ? doesn't retire an entry that merely fits" with scenarios {
+  with_one_entry(() => {
+    expect run_command("registry retire {each("WTU108?52C", "??????????")} --case MET-41")
+      == failed(1, "no entry has that number and that case reference")
+    expect read_file(registry_file) == one_entry
+  })
+}
+
+test "a saved number with a ? is kept until it's retired as it was saved" with scenarios {
+  number = each("GX40?17799", "G???")
+  with_one_entry(() => {
+    write_entries([(number, "KENT-7")])
+    expect run_command("registry add {number} --case KENT-7") == failed(2, not_whole)
+    expect run_command("registry add WTU108552C --case MET-41") == printed("registered\n")
+    expect run_command("registry retire {number.replace("?", "5")} --case KENT-7")
+      == failed(1, "no entry has that number and that case reference")
+
+    expect run_command("registry retire {number} --case KENT-7") == printed("retired\n")
+    expect read_file(registry_file) == one_entry
+  })
+}
+
 const damaged_files: List<Text> = [
   "",
   `{}`,

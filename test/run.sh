@@ -11,6 +11,9 @@ expect_output() {
   [ "$actual" = "$expected" ] || { echo "$*: expected '$expected', but got '$actual'"; exit 1; }
 }
 
+"$PROGRAM" registry add 'WTU108?52C' --case MET-41 2>/dev/null || code=$?
+[ "${code-0}" = 2 ] && [ ! -e stolen ] || { echo "a number with a ? started a registry"; exit 1; }
+
 expect_output registered registry add "WTU 108-552C" --case MET-41
 ls -l stolen/registry.json | grep -q '^-rw-------' || { echo "the registry isn't private"; exit 1; }
 expect_output "strong

@@ -4,6 +4,9 @@ pub module
 import unicode
 import ./spelling { capital, is_normal, is_normalizing_stable, is_space_or_dash, normal_form }
 
+// What's typed in place of one character that can't be read.
+pub const unreadable = '?'
+
 const minus_sign = '\u{2212}'
 
 pub type FrameNumber { pub readonly chars: List<Char> }
@@ -18,6 +21,8 @@ pub fn FrameNumber.read(written: Str) -> FrameNumber? {
   chars = normalize(written)
   if chars.is_empty() { none } else { FrameNumber { chars } }
 }
+
+pub fn FrameNumber.is_whole(self) -> Bool { not @chars.has(unreadable) }
 
 pub fn normalize(written: Str) -> List<Char> {
   claim result == normal_form(written)

@@ -66,4 +66,8 @@ test "no character is read as a different letter, but for the dotless i" {
   expect all_chars().filter(c => unicode.fold_char(upper_case(c)) != unicode.fold_char(c)) == ['ı']
 }
 
+test "only the plain question mark is read as unreadable" {
+  expect all_chars().filter(c => upper_case(c) == unreadable) == ['?']
+}
+
 expect reads_as("ıİßẞ", "Iİßß")
