@@ -4,7 +4,7 @@ import io
 import settings
 import system
 import unicode
-import ./matching/frame_number { FrameNumber }
+import ./matching/frame_number { FrameNumber, unreadable }
 import ./matching/spelling { normal_form }
 import ./query/findings { expected_output }
 import ./query/query
@@ -29,15 +29,25 @@ data Case {
 Command is cli.Cli
 Case is cli.Cli { reference as "--case REFERENCE" }
 
+// These keep anyone from trawling the registry with ?.
+const most_unreadable = 2
+const fewest_readable = 6
+
 table BadArgument | message: Str {
   number          | "a frame number needs more than spaces and dashes"
   garbled_number  | "that frame number has a character that can't be printed; type it again"
+  too_unreadable  | "too little of that number is readable; clean it and read it again"
   partial_number  | "only a whole frame number can be registered"
   reference       | "a case reference has to be one line of printable text"
 }
 
-fn read_number(written: Str) -> FrameNumber {
+fn read_number_to_check(written: Str) -> FrameNumber {
   number = read_any_number(written)
+  unread = number.chars.count(c => c == unreadable)
+  if unread > most_unreadable or (unread > 0 and number.chars.size - unread < fewest_readable) {
+    fail BadArgument.too_unreadable
+  }
+
   refuse_garbled(number)
   number
 }
@@ -117,7 +127,7 @@ fn run(command: Command) {
   }
 
   match command {
-    :check(number) => check_number(read_number(number.text()))
+    :check(number) => check_number(read_number_to_check(number.text()))
     :registry(:add(number, case)) => add(read_number_to_add(number), case.read_reference())
     :registry(:retire(number, case)) => retire(read_any_number(number), case.read_any_reference())
   }

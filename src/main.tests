@@ -276,9 +276,18 @@ test "a saved entry that add would refuse as unprintable can be retired" with sc
 }
 
 test "no character that can't be seen ever counts in a number" {
+  is_added = each(false, true)
   for code in 0..=0x10ffff {
     c = Char.of(u32(code)) else continue
-    number = read_number("A{c}1") catch _ { continue }
+    written = "A{c}1"
+    number = (if is_added {
+      read_number_to_add(written)
+    } else {
+      read_number_to_check(written)
+    }) catch _ {
+      continue
+    }
+
     is_visible = unicode.is_printable(c) and not unicode.is_default_ignorable(c)
     expect is_visible or number.chars == ['A', '1']
   }
@@ -287,7 +296,9 @@ test "no character that can't be seen ever counts in a number" {
 test "no character that can be seen is refused in a number" {
   for code in 0..=0x10ffff {
     c = Char.of(u32(code)) else continue
-    if unicode.is_printable(c) { expect read_number("A{c}1") succeeds }
+    if not unicode.is_printable(c) { continue }
+    expect read_number_to_check("ABC{c}123") succeeds
+    if c != '?' { expect read_number_to_add("A{c}1") succeeds }
   }
 }
 
@@ -328,6 +339,28 @@ test "a saved number with a ? is kept until it's retired as it was saved" with s
 
     expect run_command("registry retire {number} --case KENT-7") == printed("retired\n")
     expect read_file(registry_file) == one_entry
+  })
+}
+
+const too_unreadable = "too little of that number is readable; clean it and read it again"
+
+test "a query can't have three ?, or any with fewer than six other characters" with scenarios {
+  typed = each("WTU1???52C", "SN-55 ?1", "SN550??", "SN55\u{200b}?1", "?", "-?", "WTU1???52C\u{1d}")
+  with_no_registry(() => {
+    expect run_command("check '{typed}'") == failed(2, too_unreadable)
+    for contents in [one_entry, "damaged"] {
+      write_file(registry_file, contents)
+      expect run_command("check '{typed}'") == failed(2, too_unreadable)
+    }
+  })
+}
+
+test "a query may have two ? and six other characters, or be short with none" with scenarios {
+  with_one_entry(() => {
+    expect run_command("check {each("SN5501?", "?SN5501?", "SN/55.??", "S", "S？？？")}")
+      == printed("none\n")
+    expect run_command("check SN5501?\u{1d}")
+      == failed(2, "that frame number has a character that can't be printed; type it again")
   })
 }
 
