@@ -364,6 +364,14 @@ test "a query may have two ? and six other characters, or be short with none" wi
   })
 }
 
+test "a saved ? fits any character" with scenarios {
+  with_one_entry(() => {
+    write_entries([("GX40?17799", "KENT-7")])
+    expect run_command("check GX40517799") == printed("strong\ncase: KENT-7\n")
+    expect run_command("check GX4017799") == printed("weak\n")
+  })
+}
+
 const damaged_files: List<Text> = [
   "",
   `{}`,

@@ -32,7 +32,7 @@ def look_alike(a, b):
 def distance(a, b):
     if not a or not b:
         return 4 * len(a + b)
-    cost = 0 if a[0] == b[0] else 1 if look_alike(a[0], b[0]) else 4
+    cost = 0 if a[0] == b[0] else 1 if look_alike(a[0], b[0]) or "?" in (a[0], b[0]) else 4
     return min(distance(a[1:], b[1:]) + cost, distance(a[1:], b) + 4, distance(a, b[1:]) + 4)
 
 

@@ -1,6 +1,9 @@
 // What each kind of difference between two frame numbers costs.
 pub module
 
+import ./frame_number { unreadable }
+
+// The cost of a likely misreading, and of a ? in place of a character.
 pub const misreading_cost = 1
 
 // The cost of an ordinary substitution, and of a missing or an extra character.
@@ -34,14 +37,26 @@ pub fn substitution_cost(a: Char, b: Char) -> Int {
   claim 0 <= result <= edit_cost
   claim (result == 0) == (a == b)
 
-  if a == b { 0 } else if is_likely_misreading(a, b) { misreading_cost } else { edit_cost }
+  if a == b { return 0 }
+
+  // A ? isn't listed as a misreading, because it's no look-alike in a case reference.
+  if a == unreadable or b == unreadable { return misreading_cost }
+  if is_likely_misreading(a, b) { misreading_cost } else { edit_cost }
 }
 
 pub proof fn misreadings_cost_less(a: Char, b: Char, c: Char, d: Char) {
   require is_likely_misreading(a, b)
-  require c != d and not is_likely_misreading(c, d)
+  require c != d and not is_likely_misreading(c, d) and c != '?' and d != '?'
 
   claim substitution_cost(a, b) < substitution_cost(c, d)
+}
+
+// A ? costs what a likely misreading does, against any other character and in either direction.
+pub proof fn unreadable_costs_one(c: Char) {
+  require c != '?'
+
+  claim substitution_cost('?', c) == 1 and substitution_cost(c, '?') == 1
+  claim not is_likely_misreading('?', c)
 }
 
 test "the spec's misreadings are cheap in both directions" {

@@ -27,18 +27,20 @@ pub proof fn nearer_is_never_weaker(near: Int, far: Int) {
   claim Strength.at(near).rank >= Strength.at(far).rank
 }
 
-// How many likely misreadings turn a into b, or none if they differ in any other way.
+// How many places have a likely misreading, or a ? on one side. It's none if a and b differ in any
+// other way.
 spec fn misreadings(a: [Char], b: [Char]) -> Int? {
   claim if result is some(count) { count >= 0 and a.size == b.size }
 
   if a.size != b.size { return none }
   if a.is_empty() { return 0 }
   earlier = try misreadings(a[..a.size - 1], b[..b.size - 1])
-  if a[a.size - 1] == b[b.size - 1] { return earlier }
-  if is_likely_misreading(a[a.size - 1], b[b.size - 1]) { earlier + 1 } else { none }
+  (c, d) = (a[a.size - 1], b[b.size - 1])
+  if c == d { return earlier }
+  if is_likely_misreading(c, d) or c == '?' or d == '?' { earlier + 1 } else { none }
 }
 
-// Up to three likely misreadings never hide a stolen bicycle, and no other difference names a case.
+// Up to three such places never hide a stolen bicycle, and no other difference names a case.
 pub proof fn only_misreadings_name_a_case(a: [Char], b: [Char], distance: Int) {
   require distance == cheapest_edits(a, b)
 

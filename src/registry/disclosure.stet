@@ -3,7 +3,7 @@
 pub module
 
 import unicode
-import /src/matching/costs { edit_cost, is_likely_misreading, substitution_cost }
+import /src/matching/costs { is_likely_misreading }
 import /src/matching/spelling { normal_form }
 import ./case_reference { CaseReference }
 
@@ -27,9 +27,12 @@ pub spec fn can_be_read_in(reference: CaseReference, chars: [Char]) -> Bool {
 }
 
 // Whether the number, wherever it's laid along the text, meets a character that's plainly wrong.
+// Here a ? is a mark like any other, though it costs little in a distance.
 pub spec fn differs_everywhere(text: [Char], number: [Char]) -> Bool {
   every at in 0..=text.size - number.size {
-    any i in 0..number.size { substitution_cost(text[at + i], number[i]) == edit_cost }
+    any i in 0..number.size {
+      text[at + i] != number[i] and not is_likely_misreading(text[at + i], number[i])
+    }
   }
 }
 

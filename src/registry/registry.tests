@@ -101,6 +101,16 @@ test "a number's marks still count toward a telling length" {
   expect registry_of([("12/34/56789", "MET-1"), ("GX77", "12/34/56")]) fails :telling_reference
 }
 
+test "a ? is a mark in a reference or a number, and no look-alike" {
+  // Each would be a look-alike if its ? could stand for a character.
+  entry = each(("SN5501", "5N?5O1"), ("SN5501", "??????"), ("SN?501", "5N55O1"))
+  expect registry_of([entry]).entries.size == 1
+  expect registry_of([("GX7712", "MET-1"), ("AB99", "GX7?12")]).entries.size == 2
+
+  expect registry_of([("SN5501", each("5N?55O1", "5?5?0?1"))]) fails :telling_reference
+  expect registry_of([("SN?501", "5N?5O1")]) fails :telling_reference
+}
+
 test "a number that's mostly marks doesn't make every reference telling" {
   expect registry_of([(each("??????", "?????1"), "KENT-2"), ("GX77", "MET-1")]).entries.size == 2
 }
