@@ -364,11 +364,49 @@ test "a query may have two ? and six other characters, or be short with none" wi
   })
 }
 
-test "a saved ? fits any character" with scenarios {
+const warning = "part of the number was unreadable; tell the police contact\n"
+
+test "a match with a ? ends with a warning, unless it's weak or none" with scenarios {
+  with_one_entry(() => {
+    expect run_command("check '{each("WTU108?52C", "?TU108552?", "wtu 1o8-?5?c")}'")
+      == printed("strong\ncase: MET-41\n{warning}")
+    expect run_command("check WTU1OB?5?C") == printed("weak\n")
+    expect run_command("check WTU108552C?") == printed("weak\n")
+    expect run_command("check GX40?17") == printed("none\n")
+  })
+}
+
+test "a ? names each nearest case that fits, and the warning comes last" with scenarios {
+  withheld = "a case reference is withheld; ask a coordinator\n"
+  with_one_entry(() => {
+    write_entries([
+      ("GX40917", "KENT-7"),
+      ("GX4O317", "ESX-3"),
+      ("GX40217", "see GX40"),
+      ("GX40517", "MET-41"),
+    ])
+    expect run_command("check GX40?17")
+      == printed("strong\ncase: KENT-7\ncase: MET-41\n{withheld}{warning}")
+    expect run_command("check GX402?7") == printed("strong\n{withheld}{warning}")
+  })
+}
+
+test "an answer is the same whatever is under a ?" with scenarios {
+  with_one_entry(
+    () => for hidden in ["55", "S5", "0X", "/Ж", "5?"] {
+      write_registry(["WTU108{hidden}2C"])
+      expect run_command("check WTU108??2C") == printed("strong\ncase: MET-41\n{warning}")
+    }
+  )
+}
+
+test "a saved ? fits any character, and only a typed one brings on the warning" with scenarios {
   with_one_entry(() => {
     write_entries([("GX40?17799", "KENT-7")])
     expect run_command("check GX40517799") == printed("strong\ncase: KENT-7\n")
     expect run_command("check GX4017799") == printed("weak\n")
+    expect run_command("check GX40?17799") == printed("exact\ncase: KENT-7\n{warning}")
+    expect run_command("check GX405177?9") == printed("strong\ncase: KENT-7\n{warning}")
   })
 }
 

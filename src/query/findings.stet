@@ -51,8 +51,18 @@ pub spec fn is_case_withheld(registry: Registry, typed: FrameNumber) -> Bool {
   }
 }
 
+// This asks only about the typed number, since a saved ? is a part of a registered one.
+pub spec fn is_warning_due(strength: Strength, typed: FrameNumber) -> Bool {
+  typed.chars.has('?') and strength is :strong | :exact
+}
+
 // This takes neither the registry nor the typed number, so it can't depend on a frame number.
-pub spec fn printout(strength: Strength, cases: [CaseReference], is_any_withheld: Bool) -> [u8] {
+pub spec fn printout(
+  strength: Strength,
+  cases: [CaseReference],
+  is_any_withheld: Bool,
+  has_warning: Bool,
+) -> [u8] {
   first_line = match strength {
     :exact => "exact\n"
     :strong => "strong\n"
@@ -61,7 +71,14 @@ pub spec fn printout(strength: Strength, cases: [CaseReference], is_any_withheld
   }
 
   notice = if is_any_withheld { "a case reference is withheld; ask a coordinator\n" } else { "" }
-  first_line.bytes + cases.flat_map(reference => "case: {reference}\n".bytes) + notice.bytes
+  warning = if has_warning {
+    "part of the number was unreadable; tell the police contact\n"
+  } else {
+    ""
+  }
+
+  case_lines = cases.flat_map(reference => "case: {reference}\n".bytes)
+  first_line.bytes + case_lines + notice.bytes + warning.bytes
 }
 
 pub spec fn expected_output(registry: Registry, typed: FrameNumber) -> [u8] {
@@ -69,5 +86,6 @@ pub spec fn expected_output(registry: Registry, typed: FrameNumber) -> [u8] {
     strength_found(registry, typed),
     cases_to_show(registry, typed),
     is_case_withheld(registry, typed),
+    is_warning_due(strength_found(registry, typed), typed),
   )
 }

@@ -12,7 +12,7 @@ import /src/registry/disclosure {
 import /src/registry/registry { Entry, Registry }
 import ./findings {
   cases_among, cases_to_show, distance_of, expected_output, is_case_withheld, is_hit, is_nearest,
-  printout, strength_found,
+  is_warning_due, printout, strength_found,
 }
 
 // This leaves out the typed number, because on an exact match that's the registered one.
@@ -20,6 +20,7 @@ pub data Answer {
   strength: Strength,
   references: List<CaseReference> = [],
   is_any_withheld: Bool = false,
+  has_warning: Bool = false,  // that a ? may have fitted an innocent bicycle
 }
 
 pub fn look_up(registry: Registry, typed: FrameNumber) -> Answer {
@@ -27,6 +28,7 @@ pub fn look_up(registry: Registry, typed: FrameNumber) -> Answer {
   claim result.strength == strength_found(registry, typed)
   claim result.references == cases_to_show(registry, typed)
   claim result.is_any_withheld == is_case_withheld(registry, typed)
+  claim result.has_warning == is_warning_due(result.strength, typed)
 
   // The strength depends only on the smallest distance.
   claim if registry.entries.is_empty() { result.strength == :no_match }
@@ -147,7 +149,8 @@ pub fn look_up(registry: Registry, typed: FrameNumber) -> Answer {
     references.has(reference) or registry.is_given_away_by(reference)
   }
 
-  Answer { strength, references, is_any_withheld: cases.any(reference => telling.has(reference)) }
+  is_any_withheld = cases.any(reference => telling.has(reference))
+  Answer { strength, references, is_any_withheld, has_warning: not typed.is_whole() }
 }
 
 // The cases of the entries at this distance, each once and oldest first.
@@ -211,7 +214,7 @@ proof fn safe_cases_are_shown(
 }
 
 pub fn Answer.report(self) -> Text {
-  claim result.bytes == printout(@strength, @references, @is_any_withheld)
+  claim result.bytes == printout(@strength, @references, @is_any_withheld, @has_warning)
 
   var report = "{@strength.label}\n"
   for reference in @references { report.add("case: {reference}\n") }
@@ -219,10 +222,15 @@ pub fn Answer.report(self) -> Text {
     report.add("a case reference is withheld; ask a coordinator\n")
   }
 
+  if @has_warning {
+    report.add("part of the number was unreadable; tell the police contact\n")
+  }
+
   report
 }
 
 // Two queries that find the same print the same, whatever numbers are registered or were typed.
+// All that shows of a typed number is whether it had a ?, and only in a strong or exact match.
 pub proof fn numbers_are_hidden(
   a: Registry,
   typed_a: FrameNumber,
@@ -232,6 +240,9 @@ pub proof fn numbers_are_hidden(
   require strength_found(a, typed_a) == strength_found(b, typed_b)
   require cases_to_show(a, typed_a) == cases_to_show(b, typed_b)
   require is_case_withheld(a, typed_a) == is_case_withheld(b, typed_b)
+  require if strength_found(a, typed_a).names_case {
+    typed_a.chars.has('?') == typed_b.chars.has('?')
+  }
 
   claim look_up(a, typed_a).report() == look_up(b, typed_b).report()
 }
