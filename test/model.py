@@ -9,6 +9,8 @@ import subprocess
 
 LOOK_ALIKES = "0O 0D 0Q 08 1I 1L 17 2Z 38 4A 5S 56 6G 68 7T 8B CG EF IL MN OD OQ PR UV".split()
 ALPHABET = "0123456789ABCDEFGHIJKLMNOPQRSTUVWXYZ"
+WARNING = "part of the number was unreadable; tell the police contact\n"
+TOO_LITTLE = "framecheck: too little of that number is readable; clean it and read it again\n"
 rng = random.Random(1)
 
 
@@ -75,7 +77,8 @@ def expected_answer(entries, typed):
     cases = dict.fromkeys(case for number, case in entries if distance(number, typed) == smallest)
     shown = [f"case: {case}\n" for case in cases if not is_telling(case, entries)]
     notice = "a case reference is withheld; ask a coordinator\n" if len(shown) < len(cases) else ""
-    return ("strong\n" if smallest else "exact\n") + "".join(shown) + notice
+    warning = WARNING if "?" in typed else ""
+    return ("strong\n" if smallest else "exact\n") + "".join(shown) + notice + warning
 
 
 def misread(number):
@@ -89,8 +92,16 @@ def misread(number):
     return "".join(rng.choice([c, c.lower(), c + " ", c + "-"]) for c in chars)
 
 
+def obscure(number, count):
+    places = rng.sample(range(len(number)), count)
+    return "".join("?" if at in places else c for at, c in enumerate(number))
+
+
 def compare(entries, typed):
     answer = run("check", typed)
+    if "?" in typed and (typed.count("?") > 2 or len(normal(typed).replace("?", "")) < 6):
+        assert answer == (2, "", TOO_LITTLE), (typed, answer)
+        return "refused"
     assert answer == (0, expected_answer(entries, typed), ""), (typed, answer)
     return answer[1].split()[0]
 
@@ -109,6 +120,20 @@ def test_misread_numbers():
     write_registry(entries)
     strengths = {compare(entries, misread(rng.choice(numbers))) for _ in range(300)}
     assert strengths == {"exact", "strong", "weak", "none"}, strengths
+
+
+def test_unreadable_characters():
+    batch = ["WTU" + "".join(rng.choices("0O8BX", k=rng.randint(3, 6))) for _ in range(60)]
+    outcomes = set()
+    for saved_counts in [[0], [0, 0, 1, 3]]:
+        numbers = [obscure(number, rng.choice(saved_counts)) for number in batch]
+        cases = [f"MET/{at}" for at in range(40)] + [f"see {number}" for number in numbers[:10]]
+        entries = [(number, rng.choice(cases)) for number in numbers]
+        write_registry(entries)
+        for _ in range(400):
+            typed = obscure(rng.choice(numbers), rng.choice([0, 1, 1, 2, 2, 3]))
+            outcomes.add(compare(entries, rng.choice([typed, misread(typed)])))
+    assert outcomes == {"exact", "strong", "weak", "none", "refused"}, outcomes
 
 
 def draw_number():
@@ -163,9 +188,18 @@ def test_references_made_of_numbers():
 
 def test_every_pair_in_a_reference():
     for c, length in itertools.product(ALPHABET, [5, 6]):
-        entries = [(c * length, other * length) for other in ALPHABET]
+        entries = [(c * length, other * length) for other in ALPHABET + "?"]
         write_registry(entries)
         compare(entries, c * length)
+
+
+def test_question_marks_in_references():
+    for _ in range(200):
+        number = "".join(rng.choices(ALPHABET, k=rng.randint(6, 9)))
+        reference = obscure(rng.choice([number, in_look_alikes(number)]), rng.randrange(3))
+        entries = [(obscure(number, rng.randrange(3)), reference)]
+        write_registry(entries)
+        compare(entries, number)
 
 
 def many_entries():
@@ -185,6 +219,14 @@ def test_number_in_many_cases():
     cases = [f"KENT/{at}" for at in range(5000)]
     write_registry(many_entries() + [("UNKNOWN", case) for case in cases])
     assert run("check", "unknown") == (0, "exact\n" + "".join(f"case: {c}\n" for c in cases), "")
+
+
+def test_whole_batch_fits():
+    ends = itertools.cycle(itertools.product(ALPHABET, repeat=2))
+    cases = [f"KENT/{at:b}".replace("0", "x") for at in range(100_000)]
+    write_registry(many_entries() + [("GX4017" + "".join(next(ends)), case) for case in cases])
+    lines = "".join(f"case: {case}\n" for case in cases)
+    assert run("check", "GX4017??") == (0, "strong\n" + lines + WARNING, "")
 
 
 def test_every_kind_of_tie():
@@ -212,8 +254,11 @@ def test_every_kind_of_tie():
 os.environ["FRAMECHECK_DATA"] = "data"
 test_every_pair_of_characters()
 test_misread_numbers()
+test_unreadable_characters()
 test_references_made_of_numbers()
 test_every_pair_in_a_reference()
+test_question_marks_in_references()
 test_large_registry()
+test_whole_batch_fits()
 test_every_kind_of_tie()
 test_number_in_many_cases()
