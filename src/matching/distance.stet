@@ -56,6 +56,22 @@ pub proof fn is_symmetric(a: [Char], b: [Char]) {
   claim cheapest_edits(a, b) == cheapest_edits(b, a)
 }
 
+pub spec fn unread_count(chars: [Char]) -> Int { chars.count(c => c == '?') }
+
+// Whether the reading is right wherever it doesn't have a ?.
+pub spec fn fits(number: [Char], reading: [Char]) -> Bool {
+  number.size == reading.size and every at, c in reading { c == '?' or c == number[at] }
+}
+
+// Each ? costs at least 1 against a whole number, and no more if that fits. So no whole number is
+// nearer than one that fits.
+pub proof fn fitting_is_nearest(number: [Char], reading: [Char]) {
+  require not number.has('?')
+
+  claim cheapest_edits(number, reading) >= unread_count(reading)
+  claim if fits(number, reading) { cheapest_edits(number, reading) == unread_count(reading) }
+}
+
 // The distance between two numbers as they were typed, or none if either is blank.
 fn typed_distance(a: Str, b: Str) -> Int? {
   distance(try FrameNumber.read(a), try FrameNumber.read(b))

@@ -1,7 +1,7 @@
 // What a volunteer learns about a frame number.
 pub module
 
-import /src/matching/distance { zero_only_if_equal }
+import /src/matching/distance { fits, fitting_is_nearest, unread_count, zero_only_if_equal }
 import /src/matching/frame_number { FrameNumber }
 import /src/matching/spelling { normal_form }
 import /src/matching/strength { Strength }
@@ -227,6 +227,29 @@ pub fn Answer.report(self) -> Text {
   }
 
   report
+}
+
+// One or two ? never hide a stolen bicycle or pass for certain, so long as no saved number has one.
+pub proof fn unreadable_hides_no_case(registry: Registry, at: Size, typed: FrameNumber) {
+  require every entry in registry.entries { not entry.number.chars().has('?') }
+  require at < registry.entries.size and fits(registry.entries[at].number.chars(), typed.chars)
+  require 1 <= unread_count(typed.chars) <= 2
+
+  spec answer = look_up(registry, typed)
+  claim answer.strength == :strong and answer.has_warning
+  claim if registry.is_given_away_by(registry.entries[at].reference) {
+    answer.is_any_withheld
+  } else {
+    answer.references.has(registry.entries[at].reference)
+  }
+
+  prove every entry in registry.entries {
+    distance_of(entry, typed) >= unread_count(typed.chars)
+  } by {
+    fitting_is_nearest(entry.number.chars(), typed.chars)
+  }
+
+  fitting_is_nearest(registry.entries[at].number.chars(), typed.chars)
 }
 
 // Two queries that find the same print the same, whatever numbers are registered or were typed.
