@@ -4,6 +4,7 @@ import io
 import settings
 import system
 import unicode
+import ./matching/distance { unread_count }
 import ./matching/frame_number { FrameNumber, unreadable }
 import ./matching/spelling { normal_form }
 import ./query/findings { expected_output }
@@ -116,6 +117,10 @@ fn retire(number: FrameNumber, reference: CaseReference) {
   Console.print("retired")
 }
 
+spec fn is_too_unreadable(chars: [Char]) -> Bool {
+  unread_count(chars) > 2 or (chars.has('?') and chars.size - unread_count(chars) < 6)
+}
+
 fn run(command: Command) {
   // A query is about the number that was typed, and prints nothing beside its answer.
   claim before check_number(typed) {
@@ -125,6 +130,20 @@ fn run(command: Command) {
   claim if command is :check(_) {
     io.write_stdout.calls.size <= 1 and Console.print never called and Log.line never called
   }
+
+  // What was typed alone decides whether too little is readable, and then the registry isn't
+  // opened.
+  claim (fails BadArgument.too_unreadable)
+    == (command is :check(number) and is_too_unreadable(normal_form(number.text())))
+  claim before check_number(typed) { not is_too_unreadable(typed.chars) }
+  claim if fails BadArgument.too_unreadable {
+    storage.load never called and io.write_stdout never called
+  }
+
+  // No number with a ? gets as far as being added, and only `add` refuses one for having it.
+  claim before add(number, _) { not number.chars.has('?') }
+  claim (fails BadArgument.partial_number)
+    == (command is :registry(:add(number, _)) and normal_form(number).has('?'))
 
   match command {
     :check(number) => check_number(read_number_to_check(number.text()))
