@@ -16,8 +16,10 @@ import ./storage
 
 // Matches bicycle frame numbers against a hidden registry of stolen ones.
 type Command =
-  | check(number: cli.AnyText)  // say how well a number matches: exact, strong, weak or none
-  | registry(Change)            // for coordinators: add and retire entries
+  // say how well a number matches: exact, strong, weak or none.
+  // Type ? for a character that can't be read, two at most, and quote the number
+  | check(number: cli.AnyText)
+  | registry(Change)  // for coordinators: add and retire entries
 
 type Change =
   | add(number: Text, Case)     // register a stolen bicycle

@@ -410,6 +410,13 @@ test "a saved ? fits any character, and only a typed one brings on the warning" 
   })
 }
 
+test "the help says how to type a character that can't be read" with scenarios {
+  with_no_registry(() => {
+    outcome = run_command(each("--help", "check --help"))
+    expect outcome.exit_code == 0 and outcome.stdout.contains("Type ? for a character")
+  })
+}
+
 const damaged_files: List<Text> = [
   "",
   `{}`,
