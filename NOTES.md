@@ -54,6 +54,8 @@ None.
 - A reference is its *own* for every number in its case. In the comparison by letters and digits
   alone, a number's length is counted that way too, so `IZ/8AS` gives 12/345 away and `IZ8AS`
   doesn't.
+- A reference that gives no number away is shown after a `?` too, even if the few characters that it
+  shares with the number include the hidden one, as with `MET-917` for a typed `GX40?17`.
 - An entry whose reference is withheld still matches, and can be retired.
 - A change stays saved even if its confirmation can't be printed.
 - Only `add` starts a registry. No command overwrites a damaged one.

@@ -14,6 +14,10 @@ Build it with `stet build -o tmp/framecheck`, and put that file on your PATH.
     case: MET-41
     $ framecheck check WTU108553C
     weak
+    $ framecheck check "WTU108?52C"
+    strong
+    case: MET-41
+    part of the number was unreadable; tell the police contact
     $ framecheck registry retire WTU108552C --case MET-41
     retired
     $ framecheck check WTU108552C
@@ -32,8 +36,8 @@ volunteers run only `framecheck check` as that owner, and don't hand them a copy
 
 ## Strengths
 Case, spaces and dashes are ignored, and an invisible character counts as a space. A likely
-misreading costs 1. Any other wrong character costs 4, and so does a missing or an extra one. The
-nearest entry decides.
+misreading costs 1, and so does a `?` in place of a character. Any other wrong character costs 4,
+and so does a missing or an extra one, even a `?`. The nearest entry decides.
 
 | Distance | Strength | Case reference |
 |-|-|-|
@@ -45,6 +49,20 @@ nearest entry decides.
 The likely misreadings, in either direction, are 0/O, 0/D, 0/Q, 0/8, 1/I, 1/L, 1/7, 2/Z, 3/8, 4/A,
 5/S, 5/6, 6/G, 6/8, 7/T, 8/B, C/G, E/F, I/L, M/N, O/D, O/Q, P/R and U/V.
 
+## Characters that can't be read
+Type a plain `?` for each character that paint, rust or a weld hides. **Put such a number in
+quotes,** because a shell expands `?` to match the names of files.
+
+**A match with a `?` is less certain,** since it can fit an innocent bicycle from the same batch as
+a stolen one. So if you typed a `?`, a strong or exact answer ends with the warning shown above.
+
+A number may have two `?` at most, and with any it needs six other characters or more, not counting
+spaces and dashes. Otherwise `check` exits with 2. Clean the number and read it again.
+
+`add` refuses a number with a `?`. One that's already in the registry stays there, and its `?` costs
+1 against any other character, and nothing against a typed `?`. It doesn't bring on the warning. To
+retire it, type it as it was saved, since for `retire` a `?` is an ordinary character.
+
 ## Case references that give a number away
 Anyone who runs `check` may see a case reference. It gives a number away if it holds:
 - four characters in a row of its own entry's number, or all of a shorter one
@@ -52,9 +70,10 @@ Anyone who runs `check` may see a case reference. It gives a number away if it h
   likely misreading, such as `5N55O1` for SN5501. Misreadings don't chain: D stands for 0, not 8.
 - eight characters in a row of another entry's number, or all of one that has six or seven
 
-They're compared without case, spaces and dashes, and then by letters and digits alone. `add`
-refuses whichever entry comes second. If such a reference is in the file all the same, `check` gives
-the strength and says that a reference is withheld.
+They're compared without case, spaces and dashes, and then by letters and digits alone. Here a `?`
+is a mark, and no look-alike of anything. `add` refuses whichever entry comes second. If such a
+reference is in the file all the same, `check` gives the strength and says that a reference is
+withheld.
 
 **No rule catches every disguise,** so never make a reference out of a frame number. These still get
 through:
@@ -79,7 +98,7 @@ between.
 ## What's proved, and what isn't
 Proved, of the distance:
 - It's the cost of the cheapest edits, and is the same in both directions. A likely misreading costs
-  less than an ordinary substitution.
+  less than an ordinary substitution, and a `?` costs 1 against any other character.
 - Case, spaces and dashes in the typed text never change it. It's zero just when two numbers differ
   in nothing else, so every other character counts. Which characters are spaces, dashes or cases of
   one letter is proved for ASCII, and for the rest of Unicode it's tested on every character.
@@ -87,21 +106,28 @@ Proved, of the distance:
 Proved, of a query:
 - The strength depends only on the smallest distance, as in the table above, and a smaller distance
   is never weaker. It's exact just when the number is registered.
-- A match is strong or exact just when the numbers differ by nothing but likely misreadings, three
-  at most. Only then are cases named: those of all the nearest entries, each once and oldest first.
+- A match is strong or exact just when the numbers differ by nothing but likely misreadings and `?`
+  in place of a character, three in all at most. Only then are cases named: those of all the nearest
+  entries, each once and oldest first.
+- Where no saved number has a `?`, a registered number that's typed correctly but for one or two
+  `?`, within the limits, is strong and never exact. Its case is named, or is said to be withheld.
+- A query is refused as too unreadable just when the typed number breaks the limits on `?`, and then
+  the registry isn't read. The warning comes just when it has a `?` and is strong or exact.
 - A case is withheld just when its reference would give a number away by the rules above. So none
   that's named spells out its own number, any other of six characters or more, or eight characters
   in a row of any number. However it's punctuated, none shows four letters or digits in a row of its
   own number, eight of any other, or all of its own in likely misreadings, if that has six or more.
   Which pairs are likely misreadings is only tested.
-- An answer is the strength, those cases and whether any was withheld, and nothing else. Two queries
-  that agree on those print the same bytes, whatever numbers are registered or were typed.
+- An answer is the strength, those cases, whether any was withheld and the warning, and nothing
+  else. Two queries that agree on those print the same bytes, whatever numbers are registered or
+  were typed, and so whatever is under a `?`.
 - An answer comes only from a file that was read and understood. Once the file has been read, a
   query fails only because it's damaged or the answer can't be printed.
 
 Proved, of the registry:
-- A new entry is refused just when its reference gives a number away, or another entry's reference
-  gives its number away. Otherwise it goes last. A refusal changes nothing.
+- `add` refuses a number as not whole just when it has a `?`, before the entry gets to the registry.
+- There, a new entry is refused just when its reference gives a number away, or another entry's
+  reference gives its number away. Otherwise it goes last. A refusal changes nothing.
 - Retiring is refused just when the entry isn't there. Neither change touches any other entry.
 - The bytes that are saved load as the same entries in the same order. That takes as given that
   normalizing a character twice changes nothing, which is tested on every character.
@@ -113,11 +139,12 @@ storage, and `check` changes no file.
 The proofs don't hide what the answers themselves tell, over many tries, or how long a query takes.
 
 Only tested:
-- the list of likely misreadings
+- the list of likely misreadings, and that only the plain `?` stands for an unreadable character
 - that `check` and `add` refuse a number with a control code or broken text
 - splitting the command line, the exit codes, and that the error messages repeat no number
 - that `add` and `retire` apply their change to the file, including through crashes and simultaneous
   commands, and that a damaged file is recognized and isn't overwritten
 - a registry of 100,000 entries, and as many again that tie for nearest. With a million, a command
-  took under two seconds and about 300 MB. Where half of them or more tied, a query took up to about
-  7 seconds, and up to 1.1 GB if every tied reference held a long number.
+  took about two seconds and 300 MB, and a query up to five seconds if the numbers were 17 random
+  characters. Where half of them or more tied, a query took up to about 7 seconds, and up to 1.1 GB
+  if every tied reference held a long number.
