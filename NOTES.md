@@ -1,13 +1,18 @@
 # Notes
 
 ## Open questions about the spec
-None.
+- **A description can hold a frame number,** as in "red Trek, frame WTU108552C". The ticket would
+  have `check` print it, and rule 1 forbids that. So `check` leaves out such a description, with no
+  notice, while `add` accepts it as the ticket says. Should `add` refuse it, or give a warning?
+- A description is held to the stricter rule only for the bicycle that it describes. So it may hold
+  up to seven characters in a row of another number in the same case, which that case's reference
+  may not. Should the stricter rule cover the whole case?
 
 ## Rules that must always hold
 1. A query never shows me a registered number or a part of one, even when it fails. For a case
-   reference, a part is what README.md says gives a number away. So no case that's named holds eight
-   characters in a row of any registered number, or the whole of its own number, of six characters
-   or more, in likely misreadings.
+   reference or a description, a part is what README.md says gives a number away. So none that's
+   shown holds eight characters in a row of any registered number, or the whole of its own number,
+   of six characters or more, in likely misreadings.
 2. Two numbers are at distance zero exactly when they differ only in case, spaces and dashes, and
    the distance is the same in both directions.
 3. A likely misreading never costs more than an ordinary substitution.
@@ -27,6 +32,9 @@ None.
     depends only on what I typed, and whether I get the warning only on that and the strength.
 11. Nobody may trawl the registry with `?`. `check` takes two at most, and then only with six other
     characters or more. `add` takes none.
+12. Descriptions never change the strength that I'm told, or which cases are named.
+13. I see a description only for a nearest entry, under its own case, so never in a weak or none
+    answer, or for a withheld case.
 
 ## Other rules
 - An exact match gives the case, as a strong one does.
@@ -48,14 +56,21 @@ None.
   one entry, so a second `--case` is refused.
 - A case reference is one printable line, with something visible in it. It's trimmed, and otherwise
   compared exactly.
-- Adding an entry that's already there succeeds and changes nothing, unless its number has a `?`.
-  Retiring one that isn't there is refused. A retired entry is erased.
+- A description is one printable line too, with something visible in it, trimmed and compared
+  exactly. A registry with a saved one that isn't is damaged. A command takes one description at
+  most, and `retire` takes none. A mistake in the number or the reference is reported first.
+- Adding an entry that's already there succeeds, unless its number has a `?`. It keeps its place,
+  and nothing changes but its description, if one is given. Retiring one that isn't there is
+  refused. A retired entry is erased, with its description.
 - If several entries are equally near, each of their cases is named once, oldest entry first.
-- A reference is its *own* for every number in its case. In the comparison by letters and digits
-  alone, a number's length is counted that way too, so `IZ/8AS` gives 12/345 away and `IZ8AS`
-  doesn't.
-- A reference that gives no number away is shown after a `?` too, even if the few characters that it
-  shares with the number include the hidden one, as with `MET-917` for a typed `GX40?17`.
+- Under each case come the descriptions of its nearest entries, oldest entry first and each text
+  once. One that gives a number away is left out, and never gets an entry refused.
+- A reference is its *own* for every number in its case, and a description for every number in its
+  case that has the same description. In the comparison by letters and digits alone, a number's
+  length is counted that way too, so `IZ/8AS` gives 12/345 away and `IZ8AS` doesn't.
+- A reference or a description that gives no number away is shown after a `?` too, even if the few
+  characters that it shares with the number include the hidden one, as with `MET-917` for a typed
+  `GX40?17`.
 - An entry whose reference is withheld still matches, and can be retired.
 - A change stays saved even if its confirmation can't be printed.
 - Only `add` starts a registry. No command overwrites a damaged one.
