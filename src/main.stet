@@ -9,7 +9,7 @@ import ./matching/frame_number { FrameNumber, unreadable }
 import ./matching/spelling { normal_form }
 import ./query/findings { expected_output }
 import ./query/query
-import ./registry/case_reference { CaseReference }
+import ./registry/case_reference { CaseReference, is_invisible }
 import ./registry/hidden_number { HiddenNumber }
 import ./registry/registry { Refusal }
 import ./storage
@@ -69,10 +69,7 @@ fn refuse_garbled(number: FrameNumber) {
 }
 
 fn Case.read_reference(self) -> CaseReference {
-  if @reference.chars.all(c => c.is_space() or unicode.is_default_ignorable(c)) {
-    fail BadArgument.reference
-  }
-
+  if is_invisible(@reference) { fail BadArgument.reference }
   @read_any_reference()
 }
 

@@ -424,6 +424,9 @@ const damaged_files: List<Text> = [
   `{"entries":[{"WTU108552C":"MET-41"}]}`,
   `{"entries":[{"number":"--","reference":"MET-41"}]}`,
   `{"entries":[{"number":"WTU108552C","reference":"MET\n41"}]}`,
+  `{"entries":[{"number":"WTU108552C","reference":"MET-41","description":"red\ncase: ESX-3"}]}`,
+  `{"entries":[{"number":"WTU108552C","reference":"MET-41","description":" "}]}`,
+  `{"entries":[{"number":"WTU108552C","reference":"MET-41","description":7}]}`,
 ]
 
 test "a damaged registry is reported, and is neither quoted nor overwritten" with scenarios {

@@ -7,9 +7,10 @@ import unicode
 import ./matching/frame_number { FrameNumber }
 import ./matching/spelling { is_normalizing_stable, normal_form }
 import ./registry/case_reference { CaseReference }
+import ./registry/description { Description }
 import ./registry/registry { Entry, Registry }
 
-data SavedEntry { number: Text, reference: Text }
+data SavedEntry { number: Text, reference: Text, description: Text? = none }
 data SavedRegistry { entries: List<SavedEntry> }
 
 SavedRegistry is Json { is_saved = true }
@@ -67,6 +68,8 @@ spec fn is_saved_as(registry: Registry, saved: SavedRegistry) -> Bool {
   registry.entries.size == saved.entries.size and every at, entry in registry.entries {
     entry.number.chars() == normal_form(saved.entries[at].number)
       and Str(entry.reference) == unicode.trim(saved.entries[at].reference)
+      and entry.description.map(text => Str(text))
+        == saved.entries[at].description.map(text => unicode.trim(text))
   }
 }
 
@@ -92,7 +95,8 @@ fn decode(contents: [u8]) -> Registry {
   Registry(saved.entries.map(entry => {
     number = FrameNumber.read(entry.number) else fail Unusable.damaged
     reference = CaseReference.read(entry.reference) else fail Unusable.damaged
-    Entry(number, reference)
+    written = entry.description else return Entry(number, reference)
+    Entry(number, reference, Description.read(written) else fail Unusable.damaged)
   }))
 }
 
@@ -102,7 +106,11 @@ fn encode(registry: Registry) -> List<u8> {
   }
 
   entries = registry.entries.map(entry => {
-    SavedEntry { number: entry.number.expose(), reference: "{entry.reference}" }
+    SavedEntry {
+      number: entry.number.expose(),
+      reference: "{entry.reference}",
+      description: entry.description.map(text => "{text}"),
+    }
   })
 
   json.encode(SavedRegistry { entries }).into_bytes()

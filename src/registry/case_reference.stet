@@ -5,8 +5,12 @@ import unicode
 
 pub type CaseReference = distinct Text where is_printable_line(it) and unicode.trim(it) == it
 
-fn is_printable_line(text: Str) -> Bool {
+internal fn is_printable_line(text: Str) -> Bool {
   not text.is_empty() and text.chars.all(c => not c.is_unsafe_to_print())
+}
+
+pub fn is_invisible(text: Str) -> Bool {
+  text.chars.all(c => c.is_space() or unicode.is_default_ignorable(c))
 }
 
 pub fn CaseReference.read(written: Str) -> CaseReference? {

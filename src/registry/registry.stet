@@ -3,12 +3,17 @@ pub module
 
 import /src/matching/frame_number { FrameNumber }
 import ./case_reference { CaseReference }
+import ./description { Description }
 import ./disclosure { gives_away_other, gives_away_own }
 import ./hidden_number { HiddenNumber, holding_most }
 
 // Makers reuse each other's numbers, and one theft can take several bicycles. So it takes both
-// fields to name an entry.
-pub type Entry { pub readonly number: HiddenNumber, pub readonly reference: CaseReference }
+// the number and the reference to name an entry.
+pub type Entry {
+  pub readonly number: HiddenNumber,
+  pub readonly reference: CaseReference,
+  pub readonly description: Description?,
+}
 
 pub type Registry { pub readonly entries: List<Entry> }
 
@@ -24,10 +29,15 @@ pub fn Refusal.message(self) -> Text {
   }
 }
 
-pub fn Entry.new(number: FrameNumber, reference: CaseReference) -> Entry {
+pub fn Entry.new(
+  number: FrameNumber,
+  reference: CaseReference,
+  description: Description? = none,
+) -> Entry {
   claim result.number.chars() == number.chars and result.reference == reference
+  claim result.description == description
 
-  Entry { number: HiddenNumber(number), reference }
+  Entry { number: HiddenNumber(number), reference, description }
 }
 
 fn Entry.is_for(self, number: FrameNumber, reference: CaseReference) -> Bool {
