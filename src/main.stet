@@ -10,6 +10,7 @@ import ./matching/spelling { normal_form }
 import ./query/findings { expected_output }
 import ./query/query
 import ./registry/case_reference { CaseReference, is_invisible }
+import ./registry/description { Description }
 import ./registry/hidden_number { HiddenNumber }
 import ./registry/registry { Refusal }
 import ./storage
@@ -22,15 +23,20 @@ type Command =
   | registry(Change)  // for coordinators: add and retire entries
 
 type Change =
-  | add(number: Text, Case)     // register a stolen bicycle
-  | retire(number: Text, Case)  // remove the entry with this number and case
+  | add(number: Text, Case, Looks)  // register a stolen bicycle
+  | retire(number: Text, Case)      // remove the entry with this number and case
 
 data Case {
   reference: Text,  // the case reference, which volunteers get to see
 }
 
+data Looks {
+  description: Text?,  // what the bicycle looks like, which volunteers get to see
+}
+
 Command is cli.Cli
 Case is cli.Cli { reference as "--case REFERENCE" }
+Looks is cli.Cli { description as "--description TEXT" }
 
 // These keep anyone from trawling the registry with ?.
 const most_unreadable = 2
@@ -42,6 +48,7 @@ table BadArgument | message: Str {
   too_unreadable  | "too little of that number is readable; clean it and read it again"
   partial_number  | "only a whole frame number can be registered"
   reference       | "a case reference has to be one line of printable text"
+  description     | "a description has to be one line of printable text"
 }
 
 fn read_number_to_check(written: Str) -> FrameNumber {
@@ -71,6 +78,11 @@ fn refuse_garbled(number: FrameNumber) {
 fn Case.read_reference(self) -> CaseReference {
   if is_invisible(@reference) { fail BadArgument.reference }
   @read_any_reference()
+}
+
+fn Looks.read_description(self) -> Description? {
+  written = try @description
+  Description.read(written) else fail BadArgument.description
 }
 
 // These two accept all that the file may hold, so that any entry can be retired.
@@ -103,8 +115,8 @@ fn check_number(typed: FrameNumber) {
   io.write_stdout(answer.report())
 }
 
-fn add(number: FrameNumber, reference: CaseReference) {
-  is_new = storage.start_or_change((edit registry) => registry.add(number, reference))
+fn add(number: FrameNumber, reference: CaseReference, description: Description?) {
+  is_new = storage.start_or_change((edit registry) => registry.add(number, reference, description))
 
   // Saying so shows up a run from the wrong folder, whose entry no volunteer would ever match.
   if is_new { Log.line("started a new registry in {storage.file()}") }
@@ -140,13 +152,15 @@ fn run(command: Command) {
   }
 
   // No number with a ? gets as far as being added, and only `add` refuses one for having it.
-  claim before add(number, _) { not number.chars.has('?') }
+  claim before add(number, _, _) { not number.chars.has('?') }
   claim (fails BadArgument.partial_number)
-    == (command is :registry(:add(number, _)) and normal_form(number).has('?'))
+    == (command is :registry(:add(number, _, _)) and normal_form(number).has('?'))
 
   match command {
     :check(number) => check_number(read_number_to_check(number.text()))
-    :registry(:add(number, case)) => add(read_number_to_add(number), case.read_reference())
+    :registry(:add(number, case, looks)) => {
+      add(read_number_to_add(number), case.read_reference(), looks.read_description())
+    }
     :registry(:retire(number, case)) => retire(read_any_number(number), case.read_any_reference())
   }
 }

@@ -417,6 +417,74 @@ test "the help says how to type a character that can't be read" with scenarios {
   })
 }
 
+// Each row is a frame number, its case reference, and its description, or "" if it has none.
+fn described(rows: [(Str, Str, Str)]) -> Text {
+  entries = rows.map(((number, reference, description)) => {
+    field = if description.is_empty() { "" } else { ",\"description\":\"{description}\"" }
+    "\{\"number\":\"{number}\",\"reference\":\"{reference}\"{field}}"
+  })
+
+  "\{\"entries\":[{entries.join(",")}]}"
+}
+
+test "a description is trimmed, replaced in place, kept, and erased with its entry" with scenarios {
+  add = "registry add WTU108552C --case MET-41"
+  other = ("GX40917", "MET-41", "blue tandem")
+  with_one_entry(() => {
+    expect run_command("registry add GX40917 --case MET-41 --description '  blue tandem '")
+      == printed("registered\n")
+    for description in ["red Trek", "green Trek"] {
+      for command in ["{add} --description '{description}'", add] {
+        expect run_command(command) == printed("registered\n")
+        expect read_file(registry_file) == described([("WTU108552C", "MET-41", description), other])
+      }
+    }
+
+    expect run_command("registry retire WTU108552C --case MET-41") == printed("retired\n")
+    expect run_command(add) == printed("registered\n")
+    expect read_file(registry_file) == described([other, ("WTU108552C", "MET-41", "")])
+  })
+}
+
+test "a new description goes to each copy of its entry, and to no other case" with scenarios {
+  other = ("GX77", "MET-2", "red")
+  with_one_entry(() => {
+    write_file(registry_file, described([("GX77", "MET-1", "red"), other, ("gx-77", "MET-1", "")]))
+    expect run_command("registry add GX77 --case MET-1 --description blue")
+      == printed("registered\n")
+    expect read_file(registry_file)
+      == described([("GX77", "MET-1", "blue"), other, ("GX77", "MET-1", "blue")])
+  })
+}
+
+test "a description that's blank or isn't one printable line changes nothing" with scenarios {
+  written = each("", " ", "\u{200b}", "blue tandem\ncase: ESX-3", "red\u{1b}[2J", "caf\u{10fee9}")
+  entry = each("GX40917 --case KENT-7", "WTU108552C --case MET-41")
+  with_one_entry(() => {
+    expect run_command("registry add {entry} --description '{written}'")
+      == failed(2, "a description has to be one line of printable text")
+    expect read_file(registry_file) == one_entry
+  })
+}
+
+test "add takes one description, and retire takes none" with scenarios {
+  entry = "WTU108552C --case MET-41"
+  with_one_entry(() => {
+    expect run_command("registry add {entry} --description red --description blue")
+      == failed(2, "--description was given twice (see --help)")
+    expect run_command("registry retire {entry} --description red")
+      == failed(2, "unknown command or option; see framecheck --help")
+    expect read_file(registry_file) == one_entry
+  })
+}
+
+test "the help for add mentions the description" with scenarios {
+  with_no_registry(() => {
+    outcome = run_command("registry add --help")
+    expect outcome.exit_code == 0 and outcome.stdout.contains("--description TEXT")
+  })
+}
+
 const damaged_files: List<Text> = [
   "",
   `{}`,

@@ -119,8 +119,13 @@ spec fn Registry.is_discreet(self) -> Bool {
   every entry in @entries { not @is_given_away_by(entry.reference) }
 }
 
-// Adding an entry that's already there changes nothing.
-pub fn Registry.add(edit self, number: FrameNumber, reference: CaseReference) {
+// Adding an entry that's already there changes nothing but its description, if one is given.
+pub fn Registry.add(
+  edit self,
+  number: FrameNumber,
+  reference: CaseReference,
+  description: Description? = none,
+) {
   claim succeeds == @has(number, reference)
   claim keeps_other_entries(old self, self, number, reference)
   claim if (old self).is_discreet() { @is_discreet() }
@@ -143,15 +148,29 @@ pub fn Registry.add(edit self, number: FrameNumber, reference: CaseReference) {
       and (old @entries).any(entry => entry.reference == other)
   }
 
-  // A new entry goes last, and otherwise nothing changes.
+  // A new entry goes last, and one that's described again keeps its place. Nothing else changes.
   claim if succeeds and is_new {
-    identical(@entries, old @entries + [Entry(number, reference)])
+    identical(@entries, old @entries + [Entry(number, reference, description)])
+  } else if succeeds and description is not none {
+    identical(@entries, (old @entries).map(entry => {
+      if entry.is_for(number, reference) { Entry { ..entry, description } } else { entry }
+    }))
   } else {
     identical(self, old self)
   }
 
-  if @has(number, reference) { return }
-  added = Entry(number, reference)
+  if @has(number, reference) {
+    if description is none { return }
+
+    // A file that was written by hand may have the entry twice.
+    for edit entry in @entries {
+      if entry.is_for(number, reference) { entry.description = description }
+    }
+
+    return
+  }
+
+  added = Entry(number, reference, description)
   if added.is_given_away_by(reference) or not @is_safe_to_show(reference) {
     fail Refusal.telling_reference
   }
