@@ -67,7 +67,7 @@ pub fn look_up(registry: Registry, typed: FrameNumber) -> Answer {
   claim every reference in result.references {
     every entry in registry.entries {
       if entry.reference == reference or entry.number.chars().size >= 6 {
-        not spells_out(reference, entry.number.chars())
+        not spells_out(Str(reference), entry.number.chars())
       }
     }
   }
@@ -78,9 +78,9 @@ pub fn look_up(registry: Registry, typed: FrameNumber) -> Answer {
     every entry in registry.entries {
       legible = letters_and_digits(entry.number.chars())
       if entry.reference == reference {
-        every at in 0..=legible.size - 4 { not can_be_read_in(reference, legible[at..at + 4]) }
+        every at in 0..=legible.size - 4 { not can_be_read_in(Str(reference), legible[at..at + 4]) }
       } else {
-        legible.size < 6 or not can_be_read_in(reference, legible)
+        legible.size < 6 or not can_be_read_in(Str(reference), legible)
       }
     }
   }
@@ -90,8 +90,10 @@ pub fn look_up(registry: Registry, typed: FrameNumber) -> Answer {
     every entry in registry.entries {
       number = entry.number.chars()
       legible = letters_and_digits(number)
-      (every at in 0..=number.size - 8 { not spells_out(reference, number[at..at + 8]) })
-        and every at in 0..=legible.size - 8 { not can_be_read_in(reference, legible[at..at + 8]) }
+      (every at in 0..=number.size - 8 { not spells_out(Str(reference), number[at..at + 8]) })
+        and every at in 0..=legible.size - 8 {
+          not can_be_read_in(Str(reference), legible[at..at + 8])
+        }
     }
   }
 

@@ -1,29 +1,26 @@
-// When a case reference gives a number away, as README.md words it. This is for claims, and is kept
-// apart from the code that looks for such references, so that one slip can't change both.
+// When a text that's shown gives a number away, as README.md words it. This is for claims, and is
+// kept apart from the code that looks for such texts, so that one slip can't change both.
 pub module
 
 import unicode
 import /src/matching/costs { is_likely_misreading }
 import /src/matching/spelling { normal_form }
-import ./case_reference { CaseReference }
 
 pub spec fn has_run(text: [Char], run: [Char]) -> Bool {
   any at in 0..=text.size - run.size { text[at..at + run.size] == run }
 }
 
-// Whether the reference has these characters in a row, ignoring its case, spaces and dashes.
-pub spec fn spells_out(reference: CaseReference, chars: [Char]) -> Bool {
-  has_run(normal_form(Str(reference)), chars)
-}
+// Whether the text has these characters in a row, ignoring its case, spaces and dashes.
+pub spec fn spells_out(written: Str, chars: [Char]) -> Bool { has_run(normal_form(written), chars) }
 
-// What's left to read of a number or a reference when its marks, such as / and ., are passed over.
+// What's left to read of a number or a text when its marks, such as / and ., are passed over.
 pub spec fn letters_and_digits(chars: [Char]) -> [Char] {
   chars.filter(c => unicode.is_letter(c) or unicode.is_digit(c))
 }
 
-// Whether a reader finds these characters in the reference, however it's punctuated.
-pub spec fn can_be_read_in(reference: CaseReference, chars: [Char]) -> Bool {
-  has_run(letters_and_digits(normal_form(Str(reference))), chars)
+// Whether a reader finds these characters in the text, however it's punctuated.
+pub spec fn can_be_read_in(written: Str, chars: [Char]) -> Bool {
+  has_run(letters_and_digits(normal_form(written)), chars)
 }
 
 // Whether the number, wherever it's laid along the text, meets a character that's plainly wrong.
@@ -61,17 +58,17 @@ pub spec fn shows_look_alike(text: [Char], number: [Char]) -> Bool {
   }
 }
 
-pub spec fn gives_away_own(reference: CaseReference, number: [Char]) -> Bool {
-  text = normal_form(Str(reference))
+pub spec fn gives_away_own(written: Str, number: [Char]) -> Bool {
+  text = normal_form(written)
   shows_part(text, number)
     or shows_part(letters_and_digits(text), letters_and_digits(number))
     or shows_look_alike(text, number)
     or shows_look_alike(letters_and_digits(text), letters_and_digits(number))
 }
 
-pub spec fn gives_away_other(reference: CaseReference, number: [Char]) -> Bool {
-  claim if result { gives_away_own(reference, number) }
+pub spec fn gives_away_other(written: Str, number: [Char]) -> Bool {
+  claim if result { gives_away_own(written, number) }
 
-  text = normal_form(Str(reference))
+  text = normal_form(written)
   shows_most(text, number) or shows_most(letters_and_digits(text), letters_and_digits(number))
 }

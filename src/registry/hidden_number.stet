@@ -6,7 +6,6 @@ import /src/matching/costs { is_likely_misreading }
 import /src/matching/distance { cheapest_edits, distance }
 import /src/matching/frame_number { FrameNumber, normalize }
 import /src/matching/spelling { is_normalizing_stable, normal_form }
-import ./case_reference { CaseReference }
 import ./disclosure {
   gives_away_other, gives_away_own, letters_and_digits, shows_look_alike, shows_most, shows_part,
 }
@@ -53,60 +52,62 @@ pub fn HiddenNumber.distance_to(self, other: FrameNumber) -> Int {
   distance(@unsealed(), other)
 }
 
-pub fn HiddenNumber.is_legible_in(self, reference: CaseReference) -> Bool {
-  claim result == gives_away_own(reference, @chars())
+pub fn HiddenNumber.is_legible_in(self, written: Str) -> Bool {
+  claim result == gives_away_own(written, @chars())
 
   chars = @unsealed().chars
-  text = normalize(Str(reference))
+  text = normalize(written)
   is_legible(text, chars) or is_legible(without_marks(text), without_marks(chars))
 }
 
-pub fn HiddenNumber.is_mostly_in(self, reference: CaseReference) -> Bool {
-  claim result == gives_away_other(reference, @chars())
+pub fn HiddenNumber.is_mostly_in(self, written: Str) -> Bool {
+  claim result == gives_away_other(written, @chars())
 
   chars = @unsealed().chars
-  text = normalize(Str(reference))
+  text = normalize(written)
   has_most(text, chars) or has_most(without_marks(text), without_marks(chars))
 }
 
-// Returns those of the references that would give any of the numbers away as another entry's.
-pub fn holding_most(
-  numbers: [read HiddenNumber],
-  references: Set<CaseReference>,
-) -> Set<CaseReference> {
-  claim every reference in references {
-    result.has(reference) == any number in numbers { gives_away_other(reference, number.chars()) }
+// Returns those of the texts that would give any of the numbers away as another entry's.
+pub fn holding_most(numbers: [read HiddenNumber], texts: [Str]) -> Set<Text> {
+  claim every written in texts {
+    result.has(written) == any number in numbers { gives_away_other(written, number.chars()) }
   }
 
   // Keeping every run of every number would take several times the registry's own memory.
-  sieve = sieve_of(references)
+  sieve = sieve_of(texts)
   var with_marks = RunSet(), without = RunSet()
   for at, number in numbers {
-    invariant every reference in references {
-      text = normal_form(Str(reference))
+    invariant every written in texts {
+      text = normal_form(written)
       (with_marks.meets(text) or without.meets(letters_and_digits(text)))
-        == any i in 0..at { gives_away_other(reference, numbers[i].chars()) }
+        == any i in 0..at { gives_away_other(written, numbers[i].chars()) }
     }
 
     with_marks.add(number.unsealed().chars, sieve)
     without.add(without_marks(number.unsealed().chars), sieve)
   }
 
-  references.filter(reference => {
-    text = normalize(Str(reference))
-    with_marks.has_any_in(text) or without.has_any_in(without_marks(text))
-  })
+  var holding = Set<Text>()
+  for written in texts {
+    text = normalize(written)
+    if with_marks.has_any_in(text) or without.has_any_in(without_marks(text)) {
+      holding.add(written)
+    }
+  }
+
+  holding
 }
 
-fn sieve_of(references: Set<CaseReference>) -> Sieve {
-  claim every reference in references {
-    text = normal_form(Str(reference))
+fn sieve_of(texts: [Str]) -> Sieve {
+  claim every written in texts {
+    text = normal_form(written)
     result.covers(text) and result.covers(letters_and_digits(text))
   }
 
-  var sieve = Sieve(references.size)
-  for reference in references {
-    text = normalize(Str(reference))
+  var sieve = Sieve(texts.size)
+  for written in texts {
+    text = normalize(written)
     sieve.add(text)
     sieve.add(without_marks(text))
   }

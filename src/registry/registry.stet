@@ -52,9 +52,9 @@ fn Entry.is_given_away_by(self, reference: CaseReference) -> Bool {
   claim result == gives_away(reference, @number.chars(), @reference)
 
   if reference == @reference {
-    @number.is_legible_in(reference)
+    @number.is_legible_in(Str(reference))
   } else {
-    @number.is_mostly_in(reference)
+    @number.is_mostly_in(Str(reference))
   }
 }
 
@@ -79,10 +79,12 @@ pub fn Registry.is_safe_to_show(self, reference: CaseReference) -> Bool {
 pub fn Registry.telling_among(self, references: Set<CaseReference>) -> Set<CaseReference> {
   claim every reference in references { result.has(reference) == @is_given_away_by(reference) }
 
-  var telling = holding_most(@entries.map(entry => entry.number), references)
+  holding =
+    holding_most(@entries.map(entry => entry.number), references.map(reference => Str(reference)))
+  var telling = references.filter(reference => holding.has(Str(reference)))
   prove every reference in references {
     telling.has(reference)
-      == any entry in @entries { gives_away_other(reference, entry.number.chars()) }
+      == any entry in @entries { gives_away_other(Str(reference), entry.number.chars()) }
   }
 
   spec with_most = telling
@@ -91,11 +93,11 @@ pub fn Registry.telling_among(self, references: Set<CaseReference>) -> Set<CaseR
       telling.has(reference)
         == (with_most.has(reference) or any i in 0..at {
           @entries[i].reference == reference
-            and gives_away_own(reference, @entries[i].number.chars())
+            and gives_away_own(Str(reference), @entries[i].number.chars())
         })
     }
 
-    if references.has(entry.reference) and entry.number.is_legible_in(entry.reference) {
+    if references.has(entry.reference) and entry.number.is_legible_in(Str(entry.reference)) {
       telling.add(entry.reference)
     }
   }
@@ -105,9 +107,9 @@ pub fn Registry.telling_among(self, references: Set<CaseReference>) -> Set<CaseR
 
 spec fn gives_away(reference: CaseReference, number: [Char], own: CaseReference) -> Bool {
   if reference == own {
-    gives_away_own(reference, number)
+    gives_away_own(Str(reference), number)
   } else {
-    gives_away_other(reference, number)
+    gives_away_other(Str(reference), number)
   }
 }
 
@@ -134,7 +136,7 @@ pub fn Registry.add(
   // away.
   spec is_new = not (old self).has(number, reference)
   spec is_telling =
-    gives_away_own(reference, number.chars) or (old self).is_given_away_by(reference)
+    gives_away_own(Str(reference), number.chars) or (old self).is_given_away_by(reference)
   claim fails
     == (is_new
       and (is_telling
