@@ -15,6 +15,9 @@ pub type Entry {
   pub readonly description: Description?,
 }
 
+// A description, and the case that it's shown under.
+pub data Bicycle { reference: CaseReference, description: Description }
+
 pub type Registry { pub readonly entries: List<Entry> }
 
 pub type Refusal = not_registered | telling_reference | given_away_by(CaseReference)
@@ -38,6 +41,14 @@ pub fn Entry.new(
   claim result.description == description
 
   Entry { number: HiddenNumber(number), reference, description }
+}
+
+pub fn Entry.bicycle(self) -> Bicycle? {
+  Bicycle { reference: @reference, description: try @description }
+}
+
+pub spec fn Entry.describes(self, bicycle: Bicycle) -> Bool {
+  @reference == bicycle.reference and @description == bicycle.description
 }
 
 fn Entry.is_for(self, number: FrameNumber, reference: CaseReference) -> Bool {
@@ -103,6 +114,35 @@ pub fn Registry.telling_among(self, references: Set<CaseReference>) -> Set<CaseR
   }
 
   telling
+}
+
+// Returns those of the bicycles whose descriptions would give a number away.
+pub fn Registry.telling_bicycles(self, bicycles: Set<Bicycle>) -> Set<Bicycle> {
+  claim every bicycle in bicycles { result.has(bicycle) == @is_given_away_in(bicycle) }
+
+  if bicycles.is_empty() { return Set() }
+  descriptions = bicycles.map(bicycle => Str(bicycle.description))
+  holding = holding_most(@entries.map(entry => entry.number), descriptions)
+  var telling = bicycles.filter(bicycle => holding.has(Str(bicycle.description)))
+  for entry in @entries {
+    bicycle = entry.bicycle() else continue
+    if bicycles.has(bicycle) and entry.number.is_legible_in(Str(bicycle.description)) {
+      telling.add(bicycle)
+    }
+  }
+
+  telling
+}
+
+// A description is held to the rules for a reference, and is its own for each entry it describes.
+pub spec fn Registry.is_given_away_in(self, bicycle: Bicycle) -> Bool {
+  any entry in @entries {
+    if entry.describes(bicycle) {
+      gives_away_own(Str(bicycle.description), entry.number.chars())
+    } else {
+      gives_away_other(Str(bicycle.description), entry.number.chars())
+    }
+  }
 }
 
 spec fn gives_away(reference: CaseReference, number: [Char], own: CaseReference) -> Bool {

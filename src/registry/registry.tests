@@ -114,3 +114,33 @@ test "a ? is a mark in a reference or a number, and no look-alike" {
 test "a number that's mostly marks doesn't make every reference telling" {
   expect registry_of([(each("??????", "?????1"), "KENT-2"), ("GX77", "MET-1")]).entries.size == 2
 }
+
+// Says whether this description of WTU108552C, in the case MET-41, gives a number away.
+fn is_telling(written: Str, others: [(Str, Str, Description?)] = []) -> Bool {
+  description = Description.read(written) else panic("a test's description is invalid")
+  bicycle = Bicycle { reference: "MET-41", description }
+  var registry = Registry()
+  registry.add(number_of("WTU108552C"), "MET-41", description)
+  for (number, reference, other) in others {
+    registry.add(number_of(number), reference_of(reference), other)
+  }
+
+  registry.telling_bicycles(Set.of([bicycle])).has(bicycle)
+}
+
+test "a description gives its own number away as a reference would" {
+  expect is_telling(each("red, frame WTU108552C", "ends 5.5.2-c", "red w7u1o8ss2c"))
+  expect not is_telling(each("red Trek", "Trek 552", "w7u1o8ss2"))
+}
+
+test "a description gives another entry's number away as a reference would" {
+  reference = each("MET-41", "KENT-7")
+  expect is_telling("taken with gx 409/17", [("GX40917", reference, none)])
+  expect is_telling("like 55012399", [("SN55012399", reference, none)])
+  expect not is_telling("like 5501239", [("SN55012399", reference, none)])
+}
+
+test "a description is its own for each bicycle in its case that has it" {
+  expect is_telling("Trek 7300", [("GX730017", "MET-41", "Trek 7300")])
+  expect not is_telling("Trek 7300", [("GX730017", "KENT-7", "Trek 7300")])
+}
