@@ -478,6 +478,79 @@ test "add takes one description, and retire takes none" with scenarios {
   })
 }
 
+test "a strong or exact match is described, and no other" with scenarios {
+  add = "registry add 'WTU 108-552C' --case MET-41 --description '  red Trek hybrid, bent rack '"
+  lines = "case: MET-41\nbicycle: red Trek hybrid, bent rack\n"
+  with_one_entry(() => {
+    write_entries([("GX40917", "KENT-7")])
+    expect run_command(add) == printed("registered\n")
+    expect run_command("registry add WTU108552C --case MET-41") == printed("registered\n")
+    expect run_command("check wtu1o8552c") == printed("strong\n{lines}")
+    expect run_command("check WTU108552C") == printed("exact\n{lines}")
+    expect run_command("check WTU108553C") == printed("weak\n")
+    expect run_command("check SN550123") == printed("none\n")
+  })
+}
+
+test "each named case has its nearest bicycles, oldest first and each text once" with scenarios {
+  rest = "case: MET-41\na case reference is withheld; ask a coordinator\n{warning}"
+  with_one_entry(() => {
+    write_file(registry_file, described([
+      ("GX40917", "KENT-7", "blue tandem"),
+      ("GX40517", "MET-41", ""),
+      ("GX40217", "see GX40", "green cruiser"),
+      ("GX40317", "KENT-7", "black racer"),
+      ("GX40617", "KENT-7", "blue tandem"),
+      ("SN550123", "KENT-7", "pink tricycle"),
+    ]))
+    expect run_command("check GX40?17")
+      == printed("strong\ncase: KENT-7\nbicycle: blue tandem\nbicycle: black racer\n{rest}")
+
+    expect run_command("registry add GX40917 --case KENT-7 --description 'navy tandem'")
+      == printed("registered\n")
+    lines = "bicycle: navy tandem\nbicycle: black racer\nbicycle: blue tandem\n"
+    expect run_command("check GX40?17") == printed("strong\ncase: KENT-7\n{lines}{rest}")
+  })
+}
+
+test "two cases can show the same text, and a near entry isn't a nearest one" with scenarios {
+  with_one_entry(() => {
+    write_file(registry_file, described([
+      ("GX4O", "MET-1", "blue"),
+      ("GX40", "MET-2", "red"),
+      ("GX40", "MET-1", "red"),
+    ]))
+    expect run_command("check GX40")
+      == printed("exact\ncase: MET-2\nbicycle: red\ncase: MET-1\nbicycle: red\n")
+  })
+}
+
+test "a description with its own number is saved but not shown, and the case is" with scenarios {
+  description = each("red Trek, frame WTU108552C", "ends in 552-c", "red w7u1o8ss2c")
+  with_one_entry(() => {
+    expect run_command("registry add WTU108552C --case MET-41 --description '{description}'")
+      == printed("registered\n")
+    expect read_file(registry_file) == described([("WTU108552C", "MET-41", description)])
+    expect run_command("check WTU108?52C") == printed("strong\ncase: MET-41\n{warning}")
+  })
+}
+
+test "a description is left out for as long as a number in it is registered" with scenarios {
+  description = "taken with GX40917"
+  shown = printed("exact\ncase: MET-41\nbicycle: {description}\n")
+  with_one_entry(() => {
+    write_file(registry_file, described([("WTU108552C", "MET-41", description)]))
+    expect run_command("check WTU108552C") == shown
+
+    expect run_command("registry add GX40917 --case KENT-7") == printed("registered\n")
+    expect run_command("check GX40917") == printed("exact\ncase: KENT-7\n")
+    expect run_command("check WTU108552C") == printed("exact\ncase: MET-41\n")
+
+    expect run_command("registry retire GX40917 --case KENT-7") == printed("retired\n")
+    expect run_command("check WTU108552C") == shown
+  })
+}
+
 test "the help for add mentions the description" with scenarios {
   with_no_registry(() => {
     outcome = run_command("registry add --help")
@@ -535,12 +608,24 @@ table Concurrent | arguments: Str {
   retire         | "registry retire WTU108552C --case MET-41"
 }
 
+const describe = "registry add WTU108552C --case MET-41 --description red"
 const reads: List<Text> = ["check GX77", "check WTU108552C"]
 
 test "two commands at once act as if one ran after the other" with scenarios {
   first = each(Concurrent.all)
   second = each(Concurrent.all)
   with_one_entry(() => check_concurrent(first.arguments, second.arguments, reads))
+}
+
+test "a new description and another command act as if one ran after the other" with scenarios {
+  other = each(
+    Concurrent.check_old.arguments,
+    Concurrent.add.arguments,
+    Concurrent.retire.arguments,
+    "registry add WTU108552C --case MET-41",
+    "registry add WTU108552C --case MET-41 --description blue",
+  )
+  with_one_entry(() => check_concurrent(describe, other, reads))
 }
 
 test "two coordinators who start the registry at once both keep their entry" with scenarios {
@@ -550,8 +635,8 @@ test "two coordinators who start the registry at once both keep their entry" wit
 }
 
 test "whatever fails, a change is saved whole or not at all" with scenarios {
-  command = each(Concurrent.add, Concurrent.retire)
-  with_one_entry(() => check_all_or_nothing(command.arguments, reads: reads))
+  command = each(Concurrent.add.arguments, Concurrent.retire.arguments, describe)
+  with_one_entry(() => check_all_or_nothing(command, reads: reads))
 }
 
 test "whatever fails, the first entry is saved or there's still no registry" with scenarios {

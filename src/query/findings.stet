@@ -6,7 +6,7 @@ import /src/matching/distance { cheapest_edits }
 import /src/matching/frame_number { FrameNumber }
 import /src/matching/strength { Strength }
 import /src/registry/case_reference { CaseReference }
-import /src/registry/registry { Entry, Registry }
+import /src/registry/registry { Bicycle, Entry, Registry }
 
 pub spec fn distance_of(entry: Entry, typed: FrameNumber) -> Int {
   cheapest_edits(entry.number.chars(), typed.chars)
@@ -45,6 +45,26 @@ pub spec fn cases_among(
   if is_shown and not earlier.has(entry.reference) { earlier + [entry.reference] } else { earlier }
 }
 
+// The hits' descriptions, each once in its case and oldest first, without those that would give a
+// number away or whose case would.
+pub spec fn bicycles_to_show(registry: Registry, typed: FrameNumber) -> [Bicycle] {
+  bicycles_among(registry.entries, registry, typed).filter(bicycle => {
+    not registry.is_given_away_by(bicycle.reference) and not registry.is_given_away_in(bicycle)
+  })
+}
+
+pub spec fn bicycles_among(entries: [Entry], registry: Registry, typed: FrameNumber) -> [Bicycle] {
+  entry = entries.last() else return []
+  earlier = bicycles_among(entries[..entries.size - 1], registry, typed)
+  description = entry.description else return earlier
+  bicycle = Bicycle { reference: entry.reference, description }
+  if is_hit(entry, registry, typed) and not earlier.has(bicycle) {
+    earlier + [bicycle]
+  } else {
+    earlier
+  }
+}
+
 pub spec fn is_case_withheld(registry: Registry, typed: FrameNumber) -> Bool {
   any entry in registry.entries {
     is_hit(entry, registry, typed) and registry.is_given_away_by(entry.reference)
@@ -60,6 +80,7 @@ pub spec fn is_warning_due(strength: Strength, typed: FrameNumber) -> Bool {
 pub spec fn printout(
   strength: Strength,
   cases: [CaseReference],
+  bicycles: [Bicycle],
   is_any_withheld: Bool,
   has_warning: Bool,
 ) -> [u8] {
@@ -77,7 +98,11 @@ pub spec fn printout(
     ""
   }
 
-  case_lines = cases.flat_map(reference => "case: {reference}\n".bytes)
+  case_lines = cases.flat_map(reference => {
+    own = bicycles.filter(bicycle => bicycle.reference == reference)
+    "case: {reference}\n".bytes + own.flat_map(bicycle => "bicycle: {bicycle.description}\n".bytes)
+  })
+
   first_line.bytes + case_lines + notice.bytes + warning.bytes
 }
 
@@ -85,6 +110,7 @@ pub spec fn expected_output(registry: Registry, typed: FrameNumber) -> [u8] {
   printout(
     strength_found(registry, typed),
     cases_to_show(registry, typed),
+    bicycles_to_show(registry, typed),
     is_case_withheld(registry, typed),
     is_warning_due(strength_found(registry, typed), typed),
   )

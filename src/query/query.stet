@@ -9,16 +9,17 @@ import /src/registry/case_reference { CaseReference }
 import /src/registry/disclosure {
   can_be_read_in, differs_everywhere, letters_and_digits, spells_out,
 }
-import /src/registry/registry { Entry, Registry }
+import /src/registry/registry { Bicycle, Entry, Registry }
 import ./findings {
-  cases_among, cases_to_show, distance_of, expected_output, is_case_withheld, is_hit, is_nearest,
-  is_warning_due, printout, strength_found,
+  bicycles_among, bicycles_to_show, cases_among, cases_to_show, distance_of, expected_output,
+  is_case_withheld, is_hit, is_nearest, is_warning_due, printout, strength_found,
 }
 
 // This leaves out the typed number, because on an exact match that's the registered one.
 pub data Answer {
   strength: Strength,
   references: List<CaseReference> = [],
+  bicycles: List<Bicycle> = [],
   is_any_withheld: Bool = false,
   has_warning: Bool = false,  // that a ? may have fitted an innocent bicycle
 }
@@ -27,6 +28,7 @@ pub fn look_up(registry: Registry, typed: FrameNumber) -> Answer {
   // The answer is just what a volunteer may learn.
   claim result.strength == strength_found(registry, typed)
   claim result.references == cases_to_show(registry, typed)
+  claim result.bicycles == bicycles_to_show(registry, typed)
   claim result.is_any_withheld == is_case_withheld(registry, typed)
   claim result.has_warning == is_warning_due(result.strength, typed)
 
@@ -152,7 +154,23 @@ pub fn look_up(registry: Registry, typed: FrameNumber) -> Answer {
   }
 
   is_any_withheld = cases.any(reference => telling.has(reference))
-  Answer { strength, references, is_any_withheld, has_warning: not typed.is_whole() }
+  nearest = bicycles_at(smallest, registry.entries, distances)
+  left_out = registry.telling_bicycles(nearest)
+  bicycles = nearest.keys()
+    .filter(bicycle => not telling.has(bicycle.reference) and not left_out.has(bicycle))
+  Answer { strength, references, bicycles, is_any_withheld, has_warning: not typed.is_whole() }
+}
+
+// The descriptions of the entries at this distance, each once in its case and oldest first.
+fn bicycles_at(distance: Int, entries: [Entry], distances: [Int]) -> Set<Bicycle> {
+  require distances.size == entries.size
+
+  var bicycles = Set<Bicycle>()
+  for at, entry in entries {
+    if distances[at] == distance and entry.bicycle() is some(bicycle) { bicycles.add(bicycle) }
+  }
+
+  bicycles
 }
 
 // The cases of the entries at this distance, each once and oldest first.
@@ -216,10 +234,16 @@ proof fn safe_cases_are_shown(
 }
 
 pub fn Answer.report(self) -> Text {
-  claim result.bytes == printout(@strength, @references, @is_any_withheld, @has_warning)
+  claim result.bytes == printout(@strength, @references, @bicycles, @is_any_withheld, @has_warning)
 
+  by_case = @bicycles.group_by(bicycle => bicycle.reference)
   var report = "{@strength.label}\n"
-  for reference in @references { report.add("case: {reference}\n") }
+  for reference in @references {
+    report.add("case: {reference}\n")
+    bicycles = by_case.get(reference) else continue
+    for bicycle in bicycles { report.add("bicycle: {bicycle.description}\n") }
+  }
+
   if @is_any_withheld {
     report.add("a case reference is withheld; ask a coordinator\n")
   }
@@ -264,6 +288,7 @@ pub proof fn numbers_are_hidden(
 ) {
   require strength_found(a, typed_a) == strength_found(b, typed_b)
   require cases_to_show(a, typed_a) == cases_to_show(b, typed_b)
+  require bicycles_to_show(a, typed_a) == bicycles_to_show(b, typed_b)
   require is_case_withheld(a, typed_a) == is_case_withheld(b, typed_b)
   require if strength_found(a, typed_a).names_case {
     typed_a.chars.has('?') == typed_b.chars.has('?')
