@@ -20,10 +20,19 @@ def run(*arguments):
     return done.returncode, done.stdout, done.stderr
 
 
-def write_registry(entries):
+def as_saved(entries, descriptions):
+    """`descriptions` has the text for each entry, a number and a case, that has one."""
+    saved = [{"number": n, "reference": r} for n, r in entries]
+    for entry, fields in zip(entries, saved):
+        if entry in descriptions:
+            fields["description"] = descriptions[entry]
+    return {"entries": saved}
+
+
+def write_registry(entries, descriptions={}):
     os.makedirs("data", exist_ok=True)
     with open("data/registry.json", "w") as file:
-        json.dump({"entries": [{"number": n, "reference": r} for n, r in entries]}, file)
+        json.dump(as_saved(entries, descriptions), file)
 
 
 def look_alike(a, b):
@@ -69,13 +78,25 @@ def is_telling(reference, entries):
     )
 
 
-def expected_answer(entries, typed):
+def bicycle_lines(case, nearest, entries, descriptions):
+    texts = [descriptions[entry] for entry in nearest if entry[1] == case and entry in descriptions]
+    # A description is judged as a reference that's shared by the case's entries that have it.
+    owners = [(n, descriptions.get((n, c)) if c == case else None) for n, c in entries]
+    return "".join(f"bicycle: {t}\n" for t in dict.fromkeys(texts) if not is_telling(t, owners))
+
+
+def expected_answer(entries, typed, descriptions):
     typed = normal(typed)
     smallest = min(distance(number, typed) for number, _ in entries)
     if smallest > 3:
         return "weak\n" if smallest <= 8 else "none\n"
-    cases = dict.fromkeys(case for number, case in entries if distance(number, typed) == smallest)
-    shown = [f"case: {case}\n" for case in cases if not is_telling(case, entries)]
+    nearest = [(number, case) for number, case in entries if distance(number, typed) == smallest]
+    cases = dict.fromkeys(case for _, case in nearest)
+    shown = [
+        f"case: {case}\n" + bicycle_lines(case, nearest, entries, descriptions)
+        for case in cases
+        if not is_telling(case, entries)
+    ]
     notice = "a case reference is withheld; ask a coordinator\n" if len(shown) < len(cases) else ""
     warning = WARNING if "?" in typed else ""
     return ("strong\n" if smallest else "exact\n") + "".join(shown) + notice + warning
@@ -97,12 +118,12 @@ def obscure(number, count):
     return "".join("?" if at in places else c for at, c in enumerate(number))
 
 
-def compare(entries, typed):
+def compare(entries, typed, descriptions={}):
     answer = run("check", typed)
     if "?" in typed and (typed.count("?") > 2 or len(normal(typed).replace("?", "")) < 6):
         assert answer == (2, "", TOO_LITTLE), (typed, answer)
         return "refused"
-    assert answer == (0, expected_answer(entries, typed), ""), (typed, answer)
+    assert answer == (0, expected_answer(entries, typed, descriptions), ""), (typed, answer)
     return answer[1].split()[0]
 
 
@@ -202,6 +223,33 @@ def test_question_marks_in_references():
         compare(entries, number)
 
 
+def test_descriptions():
+    """Adds, describes and retires the bicycles of one batch, and looks after each change."""
+    for _ in range(20):
+        stem = draw_number()
+        numbers = [stem + end for end in ["00", "0O", "8O", "XY"]] + [draw_number()]
+        texts = ["red", "Red", "blue tandem"] + [draw_reference(number) for number in numbers]
+        entries, descriptions = [(numbers[0], f"see {stem}"), (numbers[1], "#")], {}
+        write_registry(entries)
+        for _ in range(40):
+            entry = rng.choice([rng.choice(entries), (rng.choice(numbers), rng.choice("#*"))])
+            arguments = [entry[0], f"--case={entry[1]}"]
+            if entry in entries[1:] and rng.randrange(4) == 0:
+                assert run("registry", "retire", *arguments) == (0, "retired\n", "")
+                entries.remove(entry)
+                descriptions.pop(entry, None)
+            elif entry in entries or not is_telling(entries[0][1], [entry]):
+                if rng.randrange(4):
+                    descriptions[entry] = rng.choice(texts)
+                    arguments.append(f"--description= {descriptions[entry]} ")
+                assert run("registry", "add", *arguments) == (0, "registered\n", "")
+                entries = list(dict.fromkeys(entries + [entry]))
+            with open("data/registry.json") as file:
+                assert json.load(file) == as_saved(entries, descriptions)
+            for typed in [stem + "??", entry[0], misread(entry[0])]:
+                compare(entries, typed, descriptions)
+
+
 def many_entries():
     return [(f"WTU{at:06}C", f"MET/{at // 1000}/X/{at % 1000}") for at in range(100_000)]
 
@@ -227,6 +275,23 @@ def test_whole_batch_fits():
     write_registry(many_entries() + [("GX4017" + "".join(next(ends)), case) for case in cases])
     lines = "".join(f"case: {case}\n" for case in cases)
     assert run("check", "GX4017??") == (0, "strong\n" + lines + WARNING, "")
+
+
+def test_whole_batch_is_described():
+    """Each description differs, in one case or in many, and every other one holds a number."""
+    others = many_entries()
+    numbers = ["GX4017" + chr(0x4E00 + at // 400) + chr(0x4E00 + at % 400) for at in range(100_000)]
+    marks = [f"{at:b}".replace("0", "x") for at in range(100_000)]
+    texts = [f"with {others[at][0]}" if at % 2 else f"red {mark}" for at, mark in enumerate(marks)]
+    lines = ["" if at % 2 else f"bicycle: {text}\n" for at, text in enumerate(texts)]
+    own_cases = [f"KENT/{mark}" for mark in marks]
+    for cases, expected in [
+        (["KENT/1"] * len(numbers), "case: KENT/1\n" + "".join(lines)),
+        (own_cases, "".join(f"case: {case}\n{line}" for case, line in zip(own_cases, lines))),
+    ]:
+        batch = list(zip(numbers, cases))
+        write_registry(others + batch, dict(zip(batch, texts)))
+        assert run("check", "GX4017??") == (0, "strong\n" + expected + WARNING, "")
 
 
 def test_every_kind_of_tie():
@@ -258,7 +323,9 @@ test_unreadable_characters()
 test_references_made_of_numbers()
 test_every_pair_in_a_reference()
 test_question_marks_in_references()
+test_descriptions()
 test_large_registry()
 test_whole_batch_fits()
+test_whole_batch_is_described()
 test_every_kind_of_tie()
 test_number_in_many_cases()
