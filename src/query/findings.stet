@@ -45,15 +45,23 @@ pub spec fn cases_among(
   if is_shown and not earlier.has(entry.reference) { earlier + [entry.reference] } else { earlier }
 }
 
-// The hits' descriptions, each once in its case and oldest first, without those that would give a
-// number away or whose case would.
+// The hits' descriptions, each once in its case and oldest first, so far as they're safe to show.
 pub spec fn bicycles_to_show(registry: Registry, typed: FrameNumber) -> [Bicycle] {
-  bicycles_among(registry.entries, registry, typed).filter(bicycle => {
+  without_telling(bicycles_among(registry.entries, registry, typed), registry)
+}
+
+pub spec fn without_telling(bicycles: [Bicycle], registry: Registry) -> [Bicycle] {
+  bicycles.filter(bicycle => {
     not registry.is_given_away_by(bicycle.reference) and not registry.is_given_away_in(bicycle)
   })
 }
 
 pub spec fn bicycles_among(entries: [Entry], registry: Registry, typed: FrameNumber) -> [Bicycle] {
+  claim every bicycle: Bicycle {
+    result.has(bicycle)
+      == any hit in entries { is_hit(hit, registry, typed) and hit.describes(bicycle) }
+  }
+
   entry = entries.last() else return []
   earlier = bicycles_among(entries[..entries.size - 1], registry, typed)
   description = entry.description else return earlier
@@ -98,12 +106,13 @@ pub spec fn printout(
     ""
   }
 
-  case_lines = cases.flat_map(reference => {
-    own = bicycles.filter(bicycle => bicycle.reference == reference)
-    "case: {reference}\n".bytes + own.flat_map(bicycle => "bicycle: {bicycle.description}\n".bytes)
-  })
-
+  case_lines = cases.flat_map(reference => lines_of(reference, bicycles))
   first_line.bytes + case_lines + notice.bytes + warning.bytes
+}
+
+spec fn lines_of(reference: CaseReference, bicycles: [Bicycle]) -> [u8] {
+  own = bicycles.filter(bicycle => bicycle.reference == reference)
+  "case: {reference}\n".bytes + own.flat_map(bicycle => "bicycle: {bicycle.description}\n".bytes)
 }
 
 pub spec fn expected_output(registry: Registry, typed: FrameNumber) -> [u8] {

@@ -12,7 +12,7 @@ import /src/registry/disclosure {
 import /src/registry/registry { Bicycle, Entry, Registry }
 import ./findings {
   bicycles_among, bicycles_to_show, cases_among, cases_to_show, distance_of, expected_output,
-  is_case_withheld, is_hit, is_nearest, is_warning_due, printout, strength_found,
+  is_case_withheld, is_hit, is_nearest, is_warning_due, printout, strength_found, without_telling,
 }
 
 // This leaves out the typed number, because on an exact match that's the registered one.
@@ -154,23 +154,67 @@ pub fn look_up(registry: Registry, typed: FrameNumber) -> Answer {
   }
 
   is_any_withheld = cases.any(reference => telling.has(reference))
-  nearest = bicycles_at(smallest, registry.entries, distances)
-  left_out = registry.telling_bicycles(nearest)
-  bicycles = nearest.keys()
-    .filter(bicycle => not telling.has(bicycle.reference) and not left_out.has(bicycle))
+  prove is_any_withheld == any reference in cases { registry.is_given_away_by(reference) }
+  prove is_any_withheld == is_case_withheld(registry, typed)
+
+  nearest = bicycles_at(smallest, registry, distances)
+  prove nearest.keys() == bicycles_among(registry.entries, registry, typed)
+  prove every bicycle in nearest { cases.has(bicycle.reference) }
+  bicycles = safe_bicycles(nearest, telling, registry)
   Answer { strength, references, bicycles, is_any_withheld, has_warning: not typed.is_whole() }
 }
 
 // The descriptions of the entries at this distance, each once in its case and oldest first.
-fn bicycles_at(distance: Int, entries: [Entry], distances: [Int]) -> Set<Bicycle> {
-  require distances.size == entries.size
+fn bicycles_at(distance: Int, registry: Registry, distances: [Int]) -> Set<Bicycle> {
+  require distances.size == registry.entries.size
+
+  claim every typed: FrameNumber {
+    if marks_hits(distance, distances, registry, typed) {
+      result.keys() == bicycles_among(registry.entries, registry, typed)
+    }
+  }
 
   var bicycles = Set<Bicycle>()
-  for at, entry in entries {
+  for at, entry in registry.entries {
+    invariant every typed: FrameNumber {
+      if marks_hits(distance, distances, registry, typed) {
+        bicycles.keys() == bicycles_among(registry.entries[..at], registry, typed)
+      }
+    }
+
     if distances[at] == distance and entry.bicycle() is some(bicycle) { bicycles.add(bicycle) }
   }
 
   bicycles
+}
+
+// Whether the entries at this distance are just the hits.
+spec fn marks_hits(
+  distance: Int,
+  distances: [Int],
+  registry: Registry,
+  typed: FrameNumber,
+) -> Bool {
+  distances.size == registry.entries.size and every at, entry in registry.entries {
+    (distances[at] == distance) == is_hit(entry, registry, typed)
+  }
+}
+
+// Leaves out the bicycles of withheld cases, and those whose descriptions give a number away.
+fn safe_bicycles(
+  bicycles: Set<Bicycle>,
+  withheld: Set<CaseReference>,
+  registry: Registry,
+) -> List<Bicycle> {
+  claim if every bicycle in bicycles {
+    withheld.has(bicycle.reference) == registry.is_given_away_by(bicycle.reference)
+  } {
+    result == without_telling(bicycles.keys(), registry)
+  }
+
+  telling = registry.telling_bicycles(bicycles)
+  bicycles.keys()
+    .filter(bicycle => not withheld.has(bicycle.reference) and not telling.has(bicycle))
 }
 
 // The cases of the entries at this distance, each once and oldest first.
@@ -239,9 +283,7 @@ pub fn Answer.report(self) -> Text {
   by_case = @bicycles.group_by(bicycle => bicycle.reference)
   var report = "{@strength.label}\n"
   for reference in @references {
-    report.add("case: {reference}\n")
-    bicycles = by_case.get(reference) else continue
-    for bicycle in bicycles { report.add("bicycle: {bicycle.description}\n") }
+    report.add(case_lines(reference, by_case.get(reference) else []))
   }
 
   if @is_any_withheld {
@@ -253,6 +295,16 @@ pub fn Answer.report(self) -> Text {
   }
 
   report
+}
+
+fn case_lines(reference: CaseReference, bicycles: [Bicycle]) -> Text {
+  claim result.bytes
+    == "case: {reference}\n".bytes
+      + bicycles.flat_map(bicycle => "bicycle: {bicycle.description}\n".bytes)
+
+  var lines = "case: {reference}\n"
+  for bicycle in bicycles { lines.add("bicycle: {bicycle.description}\n") }
+  lines
 }
 
 // One or two ? never hide a stolen bicycle or pass for certain, so long as no saved number has one.

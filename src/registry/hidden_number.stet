@@ -69,7 +69,7 @@ pub fn HiddenNumber.is_mostly_in(self, written: Str) -> Bool {
 }
 
 // Returns those of the texts that would give any of the numbers away as another entry's.
-pub fn holding_most(numbers: [read HiddenNumber], texts: [Str]) -> Set<Text> {
+pub fn holding_most(numbers: [read HiddenNumber], texts: [Str]) -> Set<Str> {
   claim every written in texts {
     result.has(written) == any number in numbers { gives_away_other(written, number.chars()) }
   }
@@ -88,15 +88,10 @@ pub fn holding_most(numbers: [read HiddenNumber], texts: [Str]) -> Set<Text> {
     without.add(without_marks(number.unsealed().chars), sieve)
   }
 
-  var holding = Set<Text>()
-  for written in texts {
+  Set.of(texts.filter(written => {
     text = normalize(written)
-    if with_marks.has_any_in(text) or without.has_any_in(without_marks(text)) {
-      holding.add(written)
-    }
-  }
-
-  holding
+    with_marks.has_any_in(text) or without.has_any_in(without_marks(text))
+  }))
 }
 
 fn sieve_of(texts: [Str]) -> Sieve {

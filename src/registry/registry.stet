@@ -124,7 +124,22 @@ pub fn Registry.telling_bicycles(self, bicycles: Set<Bicycle>) -> Set<Bicycle> {
   descriptions = bicycles.map(bicycle => Str(bicycle.description))
   holding = holding_most(@entries.map(entry => entry.number), descriptions)
   var telling = bicycles.filter(bicycle => holding.has(Str(bicycle.description)))
-  for entry in @entries {
+  prove every bicycle in bicycles {
+    telling.has(bicycle) == any entry in @entries {
+      gives_away_other(Str(bicycle.description), entry.number.chars())
+    }
+  }
+
+  spec with_most = telling
+  for at, entry in @entries {
+    invariant every bicycle in bicycles {
+      telling.has(bicycle)
+        == (with_most.has(bicycle) or any i in 0..at {
+          @entries[i].describes(bicycle)
+            and gives_away_own(Str(bicycle.description), @entries[i].number.chars())
+        })
+    }
+
     bicycle = entry.bicycle() else continue
     if bicycles.has(bicycle) and entry.number.is_legible_in(Str(bicycle.description)) {
       telling.add(bicycle)
