@@ -7,7 +7,8 @@ import /src/matching/spelling { normal_form }
 import /src/matching/strength { Strength }
 import /src/registry/case_reference { CaseReference }
 import /src/registry/disclosure {
-  can_be_read_in, differs_everywhere, letters_and_digits, spells_out,
+  can_be_read_in, differs_everywhere, gives_away_other, gives_away_own, letters_and_digits,
+  spells_out,
 }
 import /src/registry/registry { Bicycle, Entry, Registry }
 import ./findings {
@@ -328,6 +329,82 @@ pub proof fn unreadable_hides_no_case(registry: Registry, at: Size, typed: Frame
   }
 
   fitting_is_nearest(registry.entries[at].number.chars(), typed.chars)
+}
+
+// A description is shown only for a nearest entry whose case is named, and then always is, unless
+// it gives a number away.
+pub proof fn only_nearest_are_described(registry: Registry, typed: FrameNumber, bicycle: Bicycle) {
+  spec answer = look_up(registry, typed)
+  claim if answer.bicycles.has(bicycle) {
+    answer.strength is :strong | :exact
+      and answer.references.has(bicycle.reference)
+      and any entry in registry.entries {
+        entry.describes(bicycle) and is_nearest(entry, registry, typed)
+      }
+  }
+
+  claim every entry in registry.entries {
+    if entry.describes(bicycle)
+        and is_nearest(entry, registry, typed)
+        and answer.references.has(entry.reference) {
+      answer.bicycles.has(bicycle) or registry.is_given_away_in(bicycle)
+    }
+  }
+
+  prove answer.bicycles.has(bicycle)
+    == (bicycles_among(registry.entries, registry, typed).has(bicycle)
+      and not registry.is_given_away_by(bicycle.reference)
+      and not registry.is_given_away_in(bicycle))
+}
+
+// However it's punctuated, no description that's shown holds as much of a number as would get a
+// reference withheld.
+pub proof fn descriptions_show_no_number(
+  registry: Registry,
+  typed: FrameNumber,
+  bicycle: Bicycle,
+  index: Size,
+) {
+  require bicycles_to_show(registry, typed).has(bicycle) and index < registry.entries.size
+
+  spec text = Str(bicycle.description)
+  spec number = registry.entries[index].number.chars()
+  spec legible = letters_and_digits(number)
+  claim number.size < 6 or not spells_out(text, number)
+  claim legible.size < 6 or not can_be_read_in(text, legible)
+  claim every at in 0..=number.size - 8 { not spells_out(text, number[at..at + 8]) }
+  claim every at in 0..=legible.size - 8 { not can_be_read_in(text, legible[at..at + 8]) }
+  claim if registry.entries[index].describes(bicycle) {
+    not spells_out(text, number)
+      and (every at in 0..=legible.size - 4 { not can_be_read_in(text, legible[at..at + 4]) })
+      and (legible.size < 6 or differs_everywhere(letters_and_digits(normal_form(text)), legible))
+  }
+
+  prove not registry.is_given_away_in(bicycle)
+  prove not gives_away_other(text, number)
+  prove if registry.entries[index].describes(bicycle) { not gives_away_own(text, number) }
+}
+
+// Two registries that differ only in descriptions give the same strength and the same cases.
+pub proof fn descriptions_change_no_match(a: Registry, b: Registry, typed: FrameNumber) {
+  require a.entries.size == b.entries.size
+  require every at, entry in a.entries {
+    entry.number.chars() == b.entries[at].number.chars()
+      and entry.reference == b.entries[at].reference
+  }
+
+  claim strength_found(a, typed) == strength_found(b, typed)
+  claim cases_to_show(a, typed) == cases_to_show(b, typed)
+  claim is_case_withheld(a, typed) == is_case_withheld(b, typed)
+
+  prove every at, entry in a.entries { is_hit(entry, a, typed) == is_hit(b.entries[at], b, typed) }
+  prove every reference: CaseReference {
+    a.is_given_away_by(reference) == b.is_given_away_by(reference)
+  }
+
+  prove every end in 0..=a.entries.size {
+    cases_among(a.entries[..end], a, typed) == cases_among(b.entries[..end], b, typed)
+  }
 }
 
 // Two queries that find the same print the same, whatever numbers are registered or were typed.
