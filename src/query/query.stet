@@ -7,8 +7,7 @@ import /src/matching/spelling { normal_form }
 import /src/matching/strength { Strength }
 import /src/registry/case_reference { CaseReference }
 import /src/registry/disclosure {
-  can_be_read_in, differs_everywhere, gives_away_other, gives_away_own, letters_and_digits,
-  spells_out,
+  can_be_read_in, differs_everywhere, letters_and_digits, spells_out,
 }
 import /src/registry/registry { Bicycle, Entry, Registry }
 import ./findings {
@@ -381,8 +380,6 @@ pub proof fn descriptions_show_no_number(
   }
 
   prove not registry.is_given_away_in(bicycle)
-  prove not gives_away_other(text, number)
-  prove if registry.entries[index].describes(bicycle) { not gives_away_own(text, number) }
 }
 
 // Two registries that differ only in descriptions give the same strength and the same cases.
