@@ -1,8 +1,8 @@
 # framecheck
 
 Checks a bicycle's frame number against a hidden registry of stolen ones, allowing for characters
-that were misread through grime or paint. A volunteer learns how strong the match is, and which case
-to call about, but never the registered number.
+that were misread through grime or paint. A volunteer learns how strong the match is, which case to
+call about and what the stolen bicycle looks like, but never the registered number.
 
 Build it with `stet build -o tmp/framecheck`, and put that file on your PATH.
 
@@ -18,6 +18,12 @@ Build it with `stet build -o tmp/framecheck`, and put that file on your PATH.
     strong
     case: MET-41
     part of the number was unreadable; tell the police contact
+    $ framecheck registry add WTU108552C --case MET-41 --description "red Trek hybrid, bent rack"
+    registered
+    $ framecheck check wtu1o8552c
+    strong
+    case: MET-41
+    bicycle: red Trek hybrid, bent rack
     $ framecheck registry retire WTU108552C --case MET-41
     retired
     $ framecheck check WTU108552C
@@ -62,6 +68,20 @@ spaces and dashes. Otherwise `check` exits with 2. Clean the number and read it 
 `add` refuses a number with a `?`. One that's already in the registry stays there, and its `?` costs
 1 against any other character, and nothing against a typed `?`. It doesn't bring on the warning. To
 retire it, type it as it was saved, since for `retire` a `?` is an ordinary character.
+
+## Descriptions
+A strong match can be an innocent bicycle from the same batch, so tell the police contact if the one
+that you're holding doesn't fit its `bicycle:` line. Under each case, `check` describes that case's
+nearest entries, oldest first and each text once. A withheld case's aren't described.
+
+`--description` is optional, and takes one line of printable text. To replace a description, add the
+entry again with a new one. Without the option it stays, and retiring the entry erases it.
+
+**Keep frame numbers out of a description.** `add` saves one that gives a number away, but `check`
+leaves it out, with no notice. The rules are those for a case reference, below, and the same
+disguises get through. Its own entry is the bicycle that it describes, so the case's other bicycles
+count as other entries. "2019 Trek" is left out for a number that has 2019 in it, so check the
+number after you add it, and reword a description that doesn't appear.
 
 ## Case references that give a number away
 Anyone who runs `check` may see a case reference. It gives a number away if it holds:
@@ -118,9 +138,15 @@ Proved, of a query:
   in a row of any number. However it's punctuated, none shows four letters or digits in a row of its
   own number, eight of any other, or all of its own in likely misreadings, if that has six or more.
   Which pairs are likely misreadings is only tested.
-- An answer is the strength, those cases, whether any was withheld and the warning, and nothing
-  else. Two queries that agree on those print the same bytes, whatever numbers are registered or
-  were typed, and so whatever is under a `?`.
+- Descriptions never change the strength, the cases that are named, or whether one is withheld.
+- Under each case that's named are the descriptions of its nearest entries, each once and oldest
+  first, but for those that give a number away. No other is shown, so none in a weak or none answer.
+  However it's punctuated, none shows four letters or digits in a row of its own number, eight of
+  any other, all of another that has six or more, or all of its own in likely misreadings, if that
+  has six or more.
+- An answer is the strength, those cases and descriptions, whether a case was withheld and the
+  warning, and nothing else. Two queries that agree on those print the same bytes, whatever numbers
+  are registered or were typed, and so whatever is under a `?`.
 - An answer comes only from a file that was read and understood. Once the file has been read, a
   query fails only because it's damaged or the answer can't be printed.
 
@@ -128,9 +154,12 @@ Proved, of the registry:
 - `add` refuses a number as not whole just when it has a `?`, before the entry gets to the registry.
 - There, a new entry is refused just when its reference gives a number away, or another entry's
   reference gives its number away. Otherwise it goes last. A refusal changes nothing.
+- An entry that's added again keeps its place. Only its description changes, and only if one is
+  given.
 - Retiring is refused just when the entry isn't there. Neither change touches any other entry.
-- The bytes that are saved load as the same entries in the same order. That takes as given that
-  normalizing a character twice changes nothing, which is tested on every character.
+- The bytes that are saved load as the same entries, with the same descriptions and in the same
+  order. That takes as given that normalizing a character twice changes nothing, which is tested on
+  every character.
 
 Enforced by the compiler: registered numbers are sealed, and only the storage can turn one back into
 text, which a query never does. Only src/main.stet can print or log. The query code can't import the
@@ -141,10 +170,12 @@ The proofs don't hide what the answers themselves tell, over many tries, or how 
 Only tested:
 - the list of likely misreadings, and that only the plain `?` stands for an unreadable character
 - that `check` and `add` refuse a number with a control code or broken text
+- that `add` trims a description, and refuses one that's blank or isn't one printable line
 - splitting the command line, the exit codes, and that the error messages repeat no number
 - that `add` and `retire` apply their change to the file, including through crashes and simultaneous
   commands, and that a damaged file is recognized and isn't overwritten
 - a registry of 100,000 entries, and as many again that tie for nearest. With a million, a command
   took about two seconds and 300 MB, and a query up to five seconds if the numbers were 17 random
   characters. Where half of them or more tied, a query took up to about 7 seconds, and up to 1.1 GB
-  if every tied reference held a long number.
+  if every tied reference held a long number. A description for each entry added about half a second
+  and up to 200 MB, and a query took about 8 seconds where all million tied with different ones.

@@ -356,8 +356,8 @@ pub proof fn only_nearest_are_described(registry: Registry, typed: FrameNumber, 
       and not registry.is_given_away_in(bicycle))
 }
 
-// However it's punctuated, no description that's shown holds as much of a number as would get a
-// reference withheld.
+// However it's punctuated, no description that's shown holds a part of its own entry's number, or
+// most of any other.
 pub proof fn descriptions_show_no_number(
   registry: Registry,
   typed: FrameNumber,
