@@ -119,61 +119,66 @@ between.
 Proved, of the distance:
 - It's the cost of the cheapest edits, and is the same in both directions. A likely misreading costs
   less than an ordinary substitution, and a `?` costs 1 against any other character.
-- Case, spaces and dashes in the typed text never change it. It's zero just when two numbers differ
-  in nothing else, so every other character counts. Which characters are spaces, dashes or cases of
-  one letter is proved for ASCII, and for the rest of Unicode it's tested on every character.
+- Case, spaces and dashes never change it. It's zero just when two numbers differ in nothing else.
 
 Proved, of a query:
 - The strength depends only on the smallest distance, as in the table above, and a smaller distance
   is never weaker. It's exact just when the number is registered.
-- A match is strong or exact just when the numbers differ by nothing but likely misreadings and `?`
-  in place of a character, three in all at most. Only then are cases named: those of all the nearest
-  entries, each once and oldest first.
-- Where no saved number has a `?`, a registered number that's typed correctly but for one or two
-  `?`, within the limits, is strong and never exact. Its case is named, or is said to be withheld.
-- A query is refused as too unreadable just when the typed number breaks the limits on `?`, and then
-  the registry isn't read. The warning comes just when it has a `?` and is strong or exact.
-- A case is withheld just when its reference would give a number away by the rules above. So none
-  that's named spells out its own number, any other of six characters or more, or eight characters
-  in a row of any number. However it's punctuated, none shows four letters or digits in a row of its
-  own number, eight of any other, or all of its own in likely misreadings, if that has six or more.
-  Which pairs are likely misreadings is only tested.
+- A match is strong or exact just when the numbers differ by nothing but likely misreadings and `?`,
+  in three places at most. Only then are cases named. They're those of all the nearest entries, each
+  once and oldest first, unless they're withheld.
+- If you type a registered number correctly but for one or two `?`, within the limits, the answer is
+  strong, and names its case or says that one is withheld. That's if no saved number has a `?`.
+- A query is refused as too unreadable just when it breaks the limits on `?`, and then the registry
+  isn't read. The warning comes just when you typed a `?` and the answer is strong or exact.
+- Under each named case are the descriptions of its nearest entries, each once and oldest first,
+  unless they're left out. No other description is shown.
 - Descriptions never change the strength, the cases that are named, or whether one is withheld.
-- Under each case that's named are the descriptions of its nearest entries, each once and oldest
-  first, but for those that give a number away. No other is shown, so none in a weak or none answer.
-  However it's punctuated, none shows four letters or digits in a row of its own number, eight of
-  any other, all of another that has six or more, or all of its own in likely misreadings, if that
-  has six or more.
-- An answer is the strength, those cases and descriptions, whether a case was withheld and the
-  warning, and nothing else. Two queries that agree on those print the same bytes, whatever numbers
-  are registered or were typed, and so whatever is under a `?`.
-- An answer comes only from a file that was read and understood. Once the file has been read, a
-  query fails only because it's damaged or the answer can't be printed.
+- A registry that's missing or can't be read never gives an answer, not even "none". That a damaged
+  one gives no answer is only tested.
+- Once the file has been read, a query fails only if it's found damaged or the answer can't be
+  printed.
 
-Proved, of the registry:
-- `add` refuses a number as not whole just when it has a `?`, before the entry gets to the registry.
-- There, a new entry is refused just when its reference gives a number away, or another entry's
-  reference gives its number away. Otherwise it goes last. A refusal changes nothing.
+Proved, of keeping numbers hidden:
+- An answer is the strength, the cases, their descriptions, the notice that a case is withheld and
+  the warning. Nothing else about a registered or typed number affects what it prints.
+- A case is withheld, or a description left out, just when it gives a number away by the rules
+  above. So however it's punctuated, no reference or description that's shown has:
+  - four letters or digits in a row of its own number, or eight of any other
+  - all of any number that has six or more letters or digits
+  - all of its own number in likely misreadings, if that has six or more letters or digits
+
+**That doesn't keep every part of a number hidden.** The disguises listed above get through. A
+description can show up to seven characters in a row of another bicycle's number, even in the same
+case, and what's shown may include the character under a `?`. Someone with many tries can also work
+out numbers from the answers, and the proofs say nothing about how long a query takes.
+
+Proved, of changes to the list of entries:
+- `add` refuses a number as not whole just when it has a `?`.
+- A new entry with a valid number, reference and description is refused just when its reference
+  gives a number away, or another entry's reference gives its number away. Otherwise it goes last.
 - An entry that's added again keeps its place. Only its description changes, and only if one is
   given.
-- Retiring is refused just when the entry isn't there. Neither change touches any other entry.
-- The bytes that are saved load as the same entries, with the same descriptions and in the same
-  order. That takes as given that normalizing a character twice changes nothing, which is tested on
-  every character.
+- Retiring is refused just when the entry isn't there.
+- A refusal changes nothing, and no change touches any other entry.
+- What's saved loads as the same entries, with the same descriptions and in the same order.
+
+**That `add` and `retire` make the change that you typed, and save it, is only tested.** The tests
+include crashes and simultaneous commands.
 
 Enforced by the compiler: registered numbers are sealed, and only the storage can turn one back into
 text, which a query never does. Only src/main.stet can print or log. The query code can't import the
 storage, and `check` changes no file.
 
-The proofs don't hide what the answers themselves tell, over many tries, or how long a query takes.
-
-Only tested:
-- the list of likely misreadings, and that only the plain `?` stands for an unreadable character
-- that `check` and `add` refuse a number with a control code or broken text
+Also only tested:
+- which pairs are likely misreadings, and that only the plain `?` stands for an unreadable character
+- which characters outside ASCII are spaces, dashes or cases of one letter, and that tidying a
+  number's case, spaces and dashes a second time changes nothing. The proof about saving relies on
+  that. Both are tested on every character.
+- that `check` and `add` accept a printable number, and refuse control codes and broken text
 - that `add` trims a description, and refuses one that's blank or isn't one printable line
 - splitting the command line, the exit codes, and that the error messages repeat no number
-- that `add` and `retire` apply their change to the file, including through crashes and simultaneous
-  commands, and that a damaged file is recognized and isn't overwritten
+- that a damaged file isn't overwritten
 - a registry of 100,000 entries, and as many again that tie for nearest. With a million, a command
   took about two seconds and 300 MB, and a query up to five seconds if the numbers were 17 random
   characters. Where half of them or more tied, a query took up to about 7 seconds, and up to 1.1 GB
