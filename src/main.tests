@@ -551,6 +551,18 @@ test "a description is left out for as long as a number in it is registered" wit
   })
 }
 
+test "a description with a part of another number in its case isn't shown" with scenarios {
+  with_one_entry(() => {
+    write_file(registry_file, described([
+      ("AB77341906", "MET-41", ""),
+      ("WTU108552C", "MET-41", "red Trek, taken with the one ending 7341906"),
+      ("WTU108552C", "KENT-7", "red Trek hybrid"),
+    ]))
+    expect run_command("check wtu1o8552c")
+      == printed("strong\ncase: MET-41\ncase: KENT-7\nbicycle: red Trek hybrid\n")
+  })
+}
+
 test "the help for add mentions the description" with scenarios {
   with_no_registry(() => {
     outcome = run_command("registry add --help")
