@@ -69,20 +69,23 @@ def shows(text, number, is_own):
     return any(part and part in text for part in parts)
 
 
-def is_telling(reference, entries):
+def gives_away(text, own_case, entries):
     readings = [normal, lambda text: "".join(filter(str.isalnum, normal(text)))]
     return any(
-        shows(read(reference), read(number), case == reference)
+        shows(read(text), read(number), case == own_case)
         for number, case in entries
         for read in readings
     )
 
 
+def is_telling(reference, entries):
+    return gives_away(reference, reference, entries)
+
+
 def bicycle_lines(case, nearest, entries, descriptions):
     texts = [descriptions[entry] for entry in nearest if entry[1] == case and entry in descriptions]
-    # A description is judged as a reference that's shared by the case's entries that have it.
-    owners = [(n, descriptions.get((n, c)) if c == case else None) for n, c in entries]
-    return "".join(f"bicycle: {t}\n" for t in dict.fromkeys(texts) if not is_telling(t, owners))
+    shown = [text for text in texts if not gives_away(text, case, entries)]
+    return "".join(f"bicycle: {text}\n" for text in dict.fromkeys(shown))
 
 
 def expected_answer(entries, typed, descriptions):
@@ -250,6 +253,18 @@ def test_descriptions():
                 compare(entries, typed, descriptions)
 
 
+def test_descriptions_made_of_numbers():
+    """A batch ties, and its descriptions are made of numbers in its own case and in others."""
+    for _ in range(300):
+        others = [draw_number() for _ in range(rng.randint(1, 6))]
+        batch = [("GX4017" + end, rng.choice("##*")) for end in rng.sample(ALPHABET, 6)]
+        entries = batch + [(number, rng.choice("##*+")) for number in others]
+        descriptions = {entry: draw_reference(rng.choice(others)) for entry in batch}
+        write_registry(entries, descriptions)
+        for typed in ["GX4017?", batch[0][0]]:
+            compare(entries, typed, descriptions)
+
+
 def many_entries():
     return [(f"WTU{at:06}C", f"MET/{at // 1000}/X/{at % 1000}") for at in range(100_000)]
 
@@ -324,6 +339,7 @@ test_references_made_of_numbers()
 test_every_pair_in_a_reference()
 test_question_marks_in_references()
 test_descriptions()
+test_descriptions_made_of_numbers()
 test_large_registry()
 test_whole_batch_fits()
 test_whole_batch_is_described()

@@ -356,7 +356,7 @@ pub proof fn only_nearest_are_described(registry: Registry, typed: FrameNumber, 
       and not registry.is_given_away_in(bicycle))
 }
 
-// However it's punctuated, no description that's shown holds a part of its own entry's number, or
+// However it's punctuated, no description that's shown holds a part of any number in its case, or
 // most of any other.
 pub proof fn descriptions_show_no_number(
   registry: Registry,
@@ -373,8 +373,9 @@ pub proof fn descriptions_show_no_number(
   claim legible.size < 6 or not can_be_read_in(text, legible)
   claim every at in 0..=number.size - 8 { not spells_out(text, number[at..at + 8]) }
   claim every at in 0..=legible.size - 8 { not can_be_read_in(text, legible[at..at + 8]) }
-  claim if registry.entries[index].describes(bicycle) {
+  claim if registry.entries[index].reference == bicycle.reference {
     not spells_out(text, number)
+      and (every at in 0..=number.size - 4 { not spells_out(text, number[at..at + 4]) })
       and (every at in 0..=legible.size - 4 { not can_be_read_in(text, legible[at..at + 4]) })
       and (legible.size < 6 or differs_everywhere(letters_and_digits(normal_form(text)), legible))
   }
