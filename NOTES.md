@@ -4,15 +4,12 @@
 - **A description can hold a frame number,** as in "red Trek, frame WTU108552C". The ticket would
   have `check` print it, and rule 1 forbids that. So `check` leaves out such a description, with no
   notice, while `add` accepts it as the ticket says. Should `add` refuse it, or give a warning?
-- A description is held to the stricter rule only for the bicycle that it describes. So it may hold
-  up to seven characters in a row of another number in the same case, which that case's reference
-  may not. Should the stricter rule cover the whole case?
 
 ## Rules that must always hold
 1. A query never shows me a registered number or a part of one, even when it fails. For a case
    reference or a description, a part is what README.md says gives a number away. So none that's
-   shown holds eight characters in a row of any registered number, or the whole of its own number,
-   of six characters or more, in likely misreadings.
+   shown holds eight characters in a row of any registered number, or four of any number in its
+   case, or the whole of a number in its case, of six characters or more, in likely misreadings.
 2. Two numbers are at distance zero exactly when they differ only in case, spaces and dashes, and
    the distance is the same in both directions.
 3. A likely misreading never costs more than an ordinary substitution.
@@ -65,9 +62,8 @@
 - If several entries are equally near, each of their cases is named once, oldest entry first.
 - Under each case come the descriptions of its nearest entries, oldest entry first and each text
   once. One that gives a number away is left out, and never gets an entry refused.
-- A reference is its *own* for every number in its case, and a description for every number in its
-  case that has the same description. In the comparison by letters and digits alone, a number's
-  length is counted that way too, so `IZ/8AS` gives 12/345 away and `IZ8AS` doesn't.
+- In the comparison by letters and digits alone, a number's length is counted that way too, so
+  `IZ/8AS` gives 12/345 away and `IZ8AS` doesn't.
 - A reference or a description that gives no number away is shown after a `?` too, even if the few
   characters that it shares with the number include the hidden one, as with `MET-917` for a typed
   `GX40?17`.

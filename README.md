@@ -79,12 +79,13 @@ entry again with a new one. Without the option it stays, and retiring the entry 
 
 **Keep frame numbers out of a description.** `add` saves one that gives a number away, but `check`
 leaves it out, with no notice. The rules are those for a case reference, below, and the same
-disguises get through. Its own entry is the bicycle that it describes, so the case's other bicycles
-count as other entries. "2019 Trek" is left out for a number that has 2019 in it, so check the
-number after you add it, and reword a description that doesn't appear.
+disguises get through. Every number in its case counts as its own. "2019 Trek" is left out if one of
+them has 2019 in it, so check the number after you add it, and reword a description that doesn't
+appear.
 
 ## Case references that give a number away
-Anyone who runs `check` may see a case reference. It gives a number away if it holds:
+Anyone who runs `check` may see a case reference. Every entry in the case is its own. It gives a
+number away if it holds:
 - four characters in a row of its own entry's number, or all of a shorter one
 - all of its own entry's number, of six characters or more, with each character as it is or as a
   likely misreading, such as `5N55O1` for SN5501. Misreadings don't chain: D stands for 0, not 8.
@@ -144,12 +145,12 @@ Proved, of keeping numbers hidden:
   the warning. Nothing else about a registered or typed number affects what it prints.
 - A case is withheld, or a description left out, just when it gives a number away by the rules
   above. So however it's punctuated, no reference or description that's shown has:
-  - four letters or digits in a row of its own number, or eight of any other
+  - four letters or digits in a row of any number in its case, or eight of any other
   - all of any number that has six or more letters or digits
-  - all of its own number in likely misreadings, if that has six or more letters or digits
+  - all of a number in its case in likely misreadings, if that has six or more letters or digits
 
 **That doesn't keep every part of a number hidden.** The disguises listed above get through. A
-description can show up to seven characters in a row of another bicycle's number, even in the same
+description can show up to seven characters in a row of a number in another
 case, and what's shown may include the character under a `?`. Someone with many tries can also work
 out numbers from the answers, and the proofs say nothing about how long a query takes.
 

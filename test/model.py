@@ -309,6 +309,19 @@ def test_whole_batch_is_described():
         assert run("check", "GX4017??") == (0, "strong\n" + expected + WARNING, "")
 
 
+def test_large_case_is_described():
+    """A batch that ties shares one case with 100,000 others, whose numbers it shows in disguise."""
+    others = [(number, "KENT/1") for number, _ in many_entries()]
+    batch = [(f"GX4017{chr(0x4E00 + at)}", "KENT/1") for at in range(20_000)]
+    look_alikes = str.maketrans("TU01245678", "7VOIZASGTB")
+    disguised = [n.translate(look_alikes) for n, _ in others if not set(n) & set("39")]
+    # Without its last character, a look-alike gives nothing away.
+    texts = [text if at % 2 else text[:-1] for at, text in enumerate(disguised[: len(batch)])]
+    write_registry(others + batch, dict(zip(batch, texts)))
+    lines = "".join(f"bicycle: {text}\n" for text in texts[::2])
+    assert run("check", "GX4017?") == (0, "strong\ncase: KENT/1\n" + lines + WARNING, "")
+
+
 def test_every_kind_of_tie():
     """Half of the registry ties, so that work for each pair of entries can't finish in time."""
     typed = "0" * 20
@@ -343,5 +356,6 @@ test_descriptions_made_of_numbers()
 test_large_registry()
 test_whole_batch_fits()
 test_whole_batch_is_described()
+test_large_case_is_described()
 test_every_kind_of_tie()
 test_number_in_many_cases()

@@ -2,18 +2,16 @@
 pub module
 
 import unicode
-import /src/matching/costs { is_likely_misreading }
 import /src/matching/distance { cheapest_edits, distance }
 import /src/matching/frame_number { FrameNumber, normalize }
 import /src/matching/spelling { is_normalizing_stable, normal_form }
 import ./disclosure {
   gives_away_other, gives_away_own, letters_and_digits, shows_look_alike, shows_most, shows_part,
 }
+import ./look_alike_set { LookAlikeSet, looks_like }
+import ./part_set { PartSet, shortest_telling_part }
 import ./run_set { RunSet, longest_telling_run, shortest_telling_number }
 import ./sieve { Sieve }
-
-// Less than this turns up in a case reference by chance.
-const shortest_telling_part = 4
 
 sealed Sealed
 
@@ -66,6 +64,57 @@ pub fn HiddenNumber.is_mostly_in(self, written: Str) -> Bool {
   chars = @unsealed().chars
   text = normalize(written)
   has_most(text, chars) or has_most(without_marks(text), without_marks(chars))
+}
+
+// Returns those of the texts that would give any of the numbers away as their own.
+pub fn holding_part(numbers: [read HiddenNumber], texts: [Str]) -> Set<Str> {
+  claim every written in texts {
+    result.has(written) == any number in numbers { gives_away_own(written, number.chars()) }
+  }
+
+  // Most cases have one bicycle, and most matches describe one. Those need no index.
+  if numbers.size == 1 or texts.size == 1 {
+    return Set.of(texts.filter(written => numbers.any(number => number.is_legible_in(written))))
+  }
+
+  var with_marks = CaseIndex(), without = CaseIndex()
+  for at, number in numbers {
+    invariant every written in texts {
+      text = normal_form(written)
+      (with_marks.meets(text) or without.meets(letters_and_digits(text)))
+        == any i in 0..at { gives_away_own(written, numbers[i].chars()) }
+    }
+
+    with_marks.add(number.unsealed().chars)
+    without.add(without_marks(number.unsealed().chars))
+  }
+
+  Set.of(texts.filter(written => {
+    text = normalize(written)
+    with_marks.has_any_in(text) or without.has_any_in(without_marks(text))
+  }))
+}
+
+type CaseIndex { parts: PartSet, look_alikes: LookAlikeSet }
+
+fn CaseIndex.new() -> CaseIndex { CaseIndex { parts: PartSet(), look_alikes: LookAlikeSet() } }
+
+spec fn CaseIndex.meets(self, text: [Char]) -> Bool {
+  @parts.meets(text) or @look_alikes.meets(text)
+}
+
+fn CaseIndex.add(edit self, number: [Char]) {
+  claim every text: [Char] {
+    @meets(text)
+      == ((old self).meets(text) or shows_part(text, number) or shows_look_alike(text, number))
+  }
+
+  @parts.add(number)
+  @look_alikes.add(number)
+}
+
+fn CaseIndex.has_any_in(self, text: [Char]) -> Bool {
+  @parts.has_any_in(text) or @look_alikes.has_any_in(text)
 }
 
 // Returns those of the texts that would give any of the numbers away as another entry's.
@@ -136,16 +185,6 @@ fn has_look_alike(text: [Char], number: [Char]) -> Bool {
   }
 
   false
-}
-
-fn looks_like(run: [Char], number: [Char]) -> Bool {
-  require run.size == number.size
-
-  for at, c in number {
-    if run[at] != c and not is_likely_misreading(run[at], c) { return false }
-  }
-
-  true
 }
 
 fn has_most(text: [Char], number: [Char]) -> Bool {

@@ -5,7 +5,7 @@ import /src/matching/frame_number { FrameNumber }
 import ./case_reference { CaseReference }
 import ./description { Description }
 import ./disclosure { gives_away_other, gives_away_own }
-import ./hidden_number { HiddenNumber, holding_most }
+import ./hidden_number { HiddenNumber, holding_most, holding_part }
 
 // Makers reuse each other's numbers, and one theft can take several bicycles. So it takes both
 // the number and the reference to name an entry.
@@ -123,36 +123,88 @@ pub fn Registry.telling_bicycles(self, bicycles: Set<Bicycle>) -> Set<Bicycle> {
   if bicycles.is_empty() { return Set() }
   descriptions = bicycles.map(bicycle => Str(bicycle.description))
   holding = holding_most(@entries.map(entry => entry.number), descriptions)
-  var telling = bicycles.filter(bicycle => holding.has(Str(bicycle.description)))
-  prove every bicycle in bicycles {
-    telling.has(bicycle) == any entry in @entries {
-      gives_away_other(Str(bicycle.description), entry.number.chars())
-    }
-  }
+  with_own = @telling_in_own_case(bicycles.keys())
+  bicycles.filter(bicycle => holding.has(Str(bicycle.description)) or with_own.has(bicycle))
+}
 
-  spec with_most = telling
-  for at, entry in @entries {
+// Returns those of the bicycles whose descriptions would give away a number in their own case.
+fn Registry.telling_in_own_case(self, bicycles: [Bicycle]) -> Set<Bicycle> {
+  claim every bicycle in bicycles { result.has(bicycle) == @is_case_given_away_in(bicycle) }
+
+  by_case = bicycles.group_by(bicycle => bicycle.reference)
+  numbers_by_case = @numbers_in(by_case)
+  var telling = Set<Bicycle>()
+  for reference, own in by_case {
     invariant every bicycle in bicycles {
-      telling.has(bicycle)
-        == (with_most.has(bicycle) or any i in 0..at {
-          @entries[i].describes(bicycle)
-            and gives_away_own(Str(bicycle.description), @entries[i].number.chars())
-        })
+      telling.has(bicycle) == (not _rest.has(bicycle.reference) and @is_case_given_away_in(bicycle))
     }
 
-    bicycle = entry.bicycle() else continue
-    if bicycles.has(bicycle) and entry.number.is_legible_in(Str(bicycle.description)) {
-      telling.add(bicycle)
+    prove every bicycle in bicycles { own.has(bicycle) == (bicycle.reference == reference) }
+    prove every bicycle in own { bicycle.reference == reference }
+    found = showing_part(own, numbers_by_case.get(reference) else [])
+    prove every bicycle in own { found.has(bicycle) == @is_case_given_away_in(bicycle) }
+    prove every bicycle in bicycles {
+      found.has(bicycle) == (bicycle.reference == reference and @is_case_given_away_in(bicycle))
     }
+
+    telling.extend(found)
   }
 
   telling
 }
 
-// A description is held to the rules for a reference, and is its own for each entry it describes.
+fn showing_part(bicycles: [Bicycle], numbers: [read HiddenNumber]) -> List<Bicycle> {
+  claim every bicycle: Bicycle {
+    result.has(bicycle)
+      == (bicycles.has(bicycle)
+        and any number in numbers { gives_away_own(Str(bicycle.description), number.chars()) })
+  }
+
+  holding = holding_part(numbers, bicycles.map(bicycle => Str(bicycle.description)))
+  bicycles.filter(bicycle => holding.has(Str(bicycle.description)))
+}
+
+// The numbers in each of these cases.
+fn Registry.numbers_in(
+  self,
+  cases: Map<CaseReference, List<Bicycle>>,
+) -> Map<CaseReference, List<read HiddenNumber>> {
+  claim every entry in @entries {
+    if cases.has(entry.reference) {
+      result.get(entry.reference) is some(numbers)
+        and any number in numbers { number.chars() == entry.number.chars() }
+    }
+  }
+
+  claim every reference, numbers in result {
+    every number in numbers {
+      any entry in @entries {
+        entry.reference == reference and entry.number.chars() == number.chars()
+      }
+    }
+  }
+
+  var by_case = Map<CaseReference, List<read HiddenNumber>>()
+  for entry in @entries {
+    if cases.has(entry.reference) {
+      by_case.get_or_insert(entry.reference, []).push(entry.number)
+    }
+  }
+
+  by_case
+}
+
+spec fn Registry.is_case_given_away_in(self, bicycle: Bicycle) -> Bool {
+  any entry in @entries {
+    entry.reference == bicycle.reference
+      and gives_away_own(Str(bicycle.description), entry.number.chars())
+  }
+}
+
+// A description is held to the rules for its case's reference.
 pub spec fn Registry.is_given_away_in(self, bicycle: Bicycle) -> Bool {
   any entry in @entries {
-    if entry.describes(bicycle) {
+    if entry.reference == bicycle.reference {
       gives_away_own(Str(bicycle.description), entry.number.chars())
     } else {
       gives_away_other(Str(bicycle.description), entry.number.chars())

@@ -137,10 +137,18 @@ test "a description gives another entry's number away as a reference would" {
   reference = each("MET-41", "KENT-7")
   expect is_telling("taken with gx 409/17", [("GX40917", reference, none)])
   expect is_telling("like 55012399", [("SN55012399", reference, none)])
-  expect not is_telling("like 5501239", [("SN55012399", reference, none)])
+  expect not is_telling("like 5501239", [("SN55012399", "KENT-7", none)])
 }
 
-test "a description is its own for each bicycle in its case that has it" {
-  expect is_telling("Trek 7300", [("GX730017", "MET-41", "Trek 7300")])
-  expect not is_telling("Trek 7300", [("GX730017", "KENT-7", "Trek 7300")])
+test "a description is its own for every number in its case, and for no other" {
+  (written, number) = each(
+    ("Trek 7300", "GX730017"),
+    ("like 5501239", "SN55012399"),
+    ("with 48/213", "48213"),
+    ("size 77", "77"),
+    ("with 5n55o1", "SN5501"),
+  )
+  description = each(none, Description.read("blue"), Description.read(written))
+  expect is_telling(written, [(number, "MET-41", description)])
+  expect not is_telling(written, [(number, each("KENT-7", "met-41"), description)])
 }
