@@ -563,6 +563,19 @@ test "a description with a part of another number in its case isn't shown" with 
   })
 }
 
+const description_withheld = "a description is withheld; ask a coordinator\n"
+const reword = "that description would give a frame number away, so it's withheld; reword it\n"
+
+test "the coordinator and the volunteer are both told of a withheld description" with scenarios {
+  with_one_entry(() => {
+    write_file(registry_file, described([("GX51790C", "KENT-7", "blue tandem")]))
+    added = run_command("registry add GX51700C --case KENT-7 --description 'red Trek, 700c wheels'")
+    expect run_command("check GX517?0C")
+      == printed("strong\ncase: KENT-7\nbicycle: blue tandem\n{description_withheld}{warning}")
+    expect added == CommandResult { stdout: "registered\n", stderr: reword }
+  })
+}
+
 test "the help for add mentions the description" with scenarios {
   with_no_registry(() => {
     outcome = run_command("registry add --help")
