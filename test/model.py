@@ -10,6 +10,8 @@ import subprocess
 LOOK_ALIKES = "0O 0D 0Q 08 1I 1L 17 2Z 38 4A 5S 56 6G 68 7T 8B CG EF IL MN OD OQ PR UV".split()
 ALPHABET = "0123456789ABCDEFGHIJKLMNOPQRSTUVWXYZ"
 WARNING = "part of the number was unreadable; tell the police contact\n"
+WITHHELD = "a description is withheld; ask a coordinator\n"
+REWORD = "that description would give a frame number away, so it's withheld; reword it\n"
 TOO_LITTLE = "framecheck: too little of that number is readable; clean it and read it again\n"
 rng = random.Random(1)
 
@@ -85,7 +87,8 @@ def is_telling(reference, entries):
 def bicycle_lines(case, nearest, entries, descriptions):
     texts = [descriptions[entry] for entry in nearest if entry[1] == case and entry in descriptions]
     shown = [text for text in texts if not gives_away(text, case, entries)]
-    return "".join(f"bicycle: {text}\n" for text in dict.fromkeys(shown))
+    notice = WITHHELD if shown != texts else ""
+    return "".join(f"bicycle: {text}\n" for text in dict.fromkeys(shown)) + notice
 
 
 def expected_answer(entries, typed, descriptions):
@@ -242,11 +245,13 @@ def test_descriptions():
                 entries.remove(entry)
                 descriptions.pop(entry, None)
             elif entry in entries or not is_telling(entries[0][1], [entry]):
+                entries = list(dict.fromkeys(entries + [entry]))
+                warning = ""
                 if rng.randrange(4):
                     descriptions[entry] = rng.choice(texts)
                     arguments.append(f"--description= {descriptions[entry]} ")
-                assert run("registry", "add", *arguments) == (0, "registered\n", "")
-                entries = list(dict.fromkeys(entries + [entry]))
+                    warning = REWORD if gives_away(descriptions[entry], entry[1], entries) else ""
+                assert run("registry", "add", *arguments) == (0, "registered\n", warning)
             with open("data/registry.json") as file:
                 assert json.load(file) == as_saved(entries, descriptions)
             for typed in [stem + "??", entry[0], misread(entry[0])]:
@@ -301,8 +306,8 @@ def test_whole_batch_is_described():
     lines = ["" if at % 2 else f"bicycle: {text}\n" for at, text in enumerate(texts)]
     own_cases = [f"KENT/{mark}" for mark in marks]
     for cases, expected in [
-        (["KENT/1"] * len(numbers), "case: KENT/1\n" + "".join(lines)),
-        (own_cases, "".join(f"case: {case}\n{line}" for case, line in zip(own_cases, lines))),
+        (["KENT/1"] * len(numbers), "case: KENT/1\n" + "".join(lines) + WITHHELD),
+        (own_cases, "".join(f"case: {c}\n{line or WITHHELD}" for c, line in zip(own_cases, lines))),
     ]:
         batch = list(zip(numbers, cases))
         write_registry(others + batch, dict(zip(batch, texts)))
@@ -319,7 +324,7 @@ def test_large_case_is_described():
     texts = [text if at % 2 else text[:-1] for at, text in enumerate(disguised[: len(batch)])]
     write_registry(others + batch, dict(zip(batch, texts)))
     lines = "".join(f"bicycle: {text}\n" for text in texts[::2])
-    assert run("check", "GX4017?") == (0, "strong\ncase: KENT/1\n" + lines + WARNING, "")
+    assert run("check", "GX4017?") == (0, "strong\ncase: KENT/1\n" + lines + WITHHELD + WARNING, "")
 
 
 def test_every_kind_of_tie():

@@ -79,6 +79,15 @@ pub spec fn is_case_withheld(registry: Registry, typed: FrameNumber) -> Bool {
   }
 }
 
+// The named cases that have a hit whose description isn't shown.
+pub spec fn cases_partly_described(registry: Registry, typed: FrameNumber) -> [CaseReference] {
+  cases_to_show(registry, typed).filter(reference => {
+    any bicycle in bicycles_among(registry.entries, registry, typed) {
+      bicycle.reference == reference and not bicycles_to_show(registry, typed).has(bicycle)
+    }
+  })
+}
+
 // This asks only about the typed number, since a saved ? is a part of a registered one.
 pub spec fn is_warning_due(strength: Strength, typed: FrameNumber) -> Bool {
   typed.chars.has('?') and strength is :strong | :exact
@@ -89,6 +98,7 @@ pub spec fn printout(
   strength: Strength,
   cases: [CaseReference],
   bicycles: [Bicycle],
+  partly_described: [CaseReference],
   is_any_withheld: Bool,
   has_warning: Bool,
 ) -> [u8] {
@@ -106,13 +116,17 @@ pub spec fn printout(
     ""
   }
 
-  case_lines = cases.flat_map(reference => lines_of(reference, bicycles))
+  case_lines =
+    cases.flat_map(reference => lines_of(reference, bicycles, partly_described.has(reference)))
   first_line.bytes + case_lines + notice.bytes + warning.bytes
 }
 
-spec fn lines_of(reference: CaseReference, bicycles: [Bicycle]) -> [u8] {
+spec fn lines_of(reference: CaseReference, bicycles: [Bicycle], has_notice: Bool) -> [u8] {
   own = bicycles.filter(bicycle => bicycle.reference == reference)
-  "case: {reference}\n".bytes + own.flat_map(bicycle => "bicycle: {bicycle.description}\n".bytes)
+  notice = if has_notice { "a description is withheld; ask a coordinator\n" } else { "" }
+  "case: {reference}\n".bytes
+    + own.flat_map(bicycle => "bicycle: {bicycle.description}\n".bytes)
+    + notice.bytes
 }
 
 pub spec fn expected_output(registry: Registry, typed: FrameNumber) -> [u8] {
@@ -120,6 +134,7 @@ pub spec fn expected_output(registry: Registry, typed: FrameNumber) -> [u8] {
     strength_found(registry, typed),
     cases_to_show(registry, typed),
     bicycles_to_show(registry, typed),
+    cases_partly_described(registry, typed),
     is_case_withheld(registry, typed),
     is_warning_due(strength_found(registry, typed), typed),
   )

@@ -278,7 +278,8 @@ proof fn safe_cases_are_shown(
 }
 
 pub fn Answer.report(self) -> Text {
-  claim result.bytes == printout(@strength, @references, @bicycles, @is_any_withheld, @has_warning)
+  claim result.bytes
+    == printout(@strength, @references, @bicycles, [], @is_any_withheld, @has_warning)
 
   by_case = @bicycles.group_by(bicycle => bicycle.reference)
   var report = "{@strength.label}\n"
