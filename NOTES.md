@@ -1,9 +1,9 @@
 # Notes
 
 ## Open questions about the spec
-- **A description can hold a frame number,** as in "red Trek, frame WTU108552C". The ticket would
-  have `check` print it, and rule 1 forbids that. So `check` leaves out such a description, with no
-  notice, while `add` accepts it as the ticket says. Should `add` refuse it, or give a warning?
+- **Adding a number can get an older description withheld,** as GX51700C does to "700c wheels" on
+  another bicycle in its case. `check` then says so, but `add` warns only of the description that
+  it's given. Should it warn of the others too?
 
 ## Rules that must always hold
 1. A query never shows me a registered number or a part of one, even when it fails. For a case
@@ -32,6 +32,7 @@
 12. Descriptions never change the strength that I'm told, or which cases are named.
 13. I see a description only for a nearest entry, under its own case, so never in a weak or none
     answer, or for a withheld case.
+14. If a named case has a nearest entry whose description I don't see, I'm told so under that case.
 
 ## Other rules
 - An exact match gives the case, as a strong one does.
@@ -62,6 +63,8 @@
 - If several entries are equally near, each of their cases is named once, oldest entry first.
 - Under each case come the descriptions of its nearest entries, oldest entry first and each text
   once. One that gives a number away is left out, and never gets an entry refused.
+- `add` warns when the description that it's given gives a number away, even if it was saved before.
+  It doesn't when only the case's reference is withheld, since rewording wouldn't help.
 - In the comparison by letters and digits alone, a number's length is counted that way too, so
   `IZ/8AS` gives 12/345 away and `IZ8AS` doesn't.
 - A reference or a description that gives no number away is shown after a `?` too, even if the few

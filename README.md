@@ -77,11 +77,14 @@ nearest entries, oldest first and each text once. A withheld case's aren't descr
 `--description` is optional, and takes one line of printable text. To replace a description, add the
 entry again with a new one. Without the option it stays, and retiring the entry erases it.
 
-**Keep frame numbers out of a description.** `add` saves one that gives a number away, but `check`
-leaves it out, with no notice. The rules are those for a case reference, below, and the same
-disguises get through. Every number in its case counts as its own. "2019 Trek" is left out if one of
-them has 2019 in it, so check the number after you add it, and reword a description that doesn't
-appear.
+**Keep frame numbers out of a description.** `check` leaves out one that gives a number away, and
+ends that case's lines with `a description is withheld; ask a coordinator`. Your bicycle may be the
+one that isn't described. The rules are those for a case reference, below, and the same disguises
+get through. Every number in its case counts as its own, so "2019 Trek" is left out if one of them
+has 2019 in it.
+
+`add` saves such a description, and warns on standard error that you should reword it. A number
+that's added later can get a description withheld too, and then only `check` says so.
 
 ## Case references that give a number away
 Anyone who runs `check` may see a case reference. Every entry in the case is its own. It gives a
@@ -133,7 +136,8 @@ Proved, of a query:
 - A query is refused as too unreadable just when it breaks the limits on `?`, and then the registry
   isn't read. The warning comes just when you typed a `?` and the answer is strong or exact.
 - Under each named case are the descriptions of its nearest entries, each once and oldest first,
-  unless they're left out. No other description is shown.
+  unless they're left out. The case's lines end with one notice just when any is. No other
+  description is shown.
 - Descriptions never change the strength, the cases that are named, or whether one is withheld.
 - A registry that's missing or can't be read never gives an answer, not even "none". That a damaged
   one gives no answer is only tested.
@@ -141,8 +145,8 @@ Proved, of a query:
   printed.
 
 Proved, of keeping numbers hidden:
-- An answer is the strength, the cases, their descriptions, the notice that a case is withheld and
-  the warning. Nothing else about a registered or typed number affects what it prints.
+- An answer is the strength, the cases, their descriptions, the notices of what's withheld and the
+  warning. Nothing else about a registered or typed number affects what it prints.
 - A case is withheld, or a description left out, just when it gives a number away by the rules
   above. So however it's punctuated, no reference or description that's shown has:
   - four letters or digits in a row of any number in its case, or eight of any other
@@ -177,7 +181,8 @@ Also only tested:
   number's case, spaces and dashes a second time changes nothing. The proof about saving relies on
   that. Both are tested on every character.
 - that `check` and `add` accept a printable number, and refuse control codes and broken text
-- that `add` trims a description, and refuses one that's blank or isn't one printable line
+- that `add` trims a description, refuses one that's blank or isn't one printable line, and warns of
+  one that's withheld
 - splitting the command line, the exit codes, and that the error messages repeat no number
 - that a damaged file isn't overwritten
 - a registry of 100,000 entries, and as many again that tie for nearest. With a million, a command

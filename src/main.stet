@@ -116,10 +116,14 @@ fn check_number(typed: FrameNumber) {
 }
 
 fn add(number: FrameNumber, reference: CaseReference, description: Description?) {
-  is_new = storage.start_or_change((edit registry) => registry.add(number, reference, description))
+  saved = storage.start_or_change((edit registry) => registry.add(number, reference, description))
 
   // Saying so shows up a run from the wrong folder, whose entry no volunteer would ever match.
-  if is_new { Log.line("started a new registry in {storage.file()}") }
+  if saved.is_new { Log.line("started a new registry in {storage.file()}") }
+  if description is some(text) and saved.registry.withholds(text, reference) {
+    Log.line("that description would give a frame number away, so it's withheld; reword it")
+  }
+
   Console.print("registered")
 }
 

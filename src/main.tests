@@ -525,13 +525,17 @@ test "two cases can show the same text, and a near entry isn't a nearest one" wi
   })
 }
 
+const description_withheld = "a description is withheld; ask a coordinator\n"
+const reword = "that description would give a frame number away, so it's withheld; reword it\n"
+
 test "a description with its own number is saved but not shown, and the case is" with scenarios {
   description = each("red Trek, frame WTU108552C", "ends in 552-c", "red w7u1o8ss2c")
   with_one_entry(() => {
     expect run_command("registry add WTU108552C --case MET-41 --description '{description}'")
-      == printed("registered\n")
+      == CommandResult { stdout: "registered\n", stderr: reword }
     expect read_file(registry_file) == described([("WTU108552C", "MET-41", description)])
-    expect run_command("check WTU108?52C") == printed("strong\ncase: MET-41\n{warning}")
+    expect run_command("check WTU108?52C")
+      == printed("strong\ncase: MET-41\n{description_withheld}{warning}")
   })
 }
 
@@ -544,7 +548,7 @@ test "a description is left out for as long as a number in it is registered" wit
 
     expect run_command("registry add GX40917 --case KENT-7") == printed("registered\n")
     expect run_command("check GX40917") == printed("exact\ncase: KENT-7\n")
-    expect run_command("check WTU108552C") == printed("exact\ncase: MET-41\n")
+    expect run_command("check WTU108552C") == printed("exact\ncase: MET-41\n{description_withheld}")
 
     expect run_command("registry retire GX40917 --case KENT-7") == printed("retired\n")
     expect run_command("check WTU108552C") == shown
@@ -558,13 +562,11 @@ test "a description with a part of another number in its case isn't shown" with 
       ("WTU108552C", "MET-41", "red Trek, taken with the one ending 7341906"),
       ("WTU108552C", "KENT-7", "red Trek hybrid"),
     ]))
-    expect run_command("check wtu1o8552c")
-      == printed("strong\ncase: MET-41\ncase: KENT-7\nbicycle: red Trek hybrid\n")
+    expect run_command("check wtu1o8552c") == printed(
+      "strong\ncase: MET-41\n{description_withheld}case: KENT-7\nbicycle: red Trek hybrid\n"
+    )
   })
 }
-
-const description_withheld = "a description is withheld; ask a coordinator\n"
-const reword = "that description would give a frame number away, so it's withheld; reword it\n"
 
 test "the coordinator and the volunteer are both told of a withheld description" with scenarios {
   with_one_entry(() => {
@@ -573,6 +575,40 @@ test "the coordinator and the volunteer are both told of a withheld description"
     expect run_command("check GX517?0C")
       == printed("strong\ncase: KENT-7\nbicycle: blue tandem\n{description_withheld}{warning}")
     expect added == CommandResult { stdout: "registered\n", stderr: reword }
+  })
+}
+
+test "a named case ends with one notice, and only for its nearest entries" with scenarios {
+  with_one_entry(() => {
+    write_file(registry_file, described([
+      ("GX40917", "KENT-7", "ends 0917"),
+      ("GX40517", "KENT-7", "blue tandem"),
+      ("GX40317", "KENT-7", "ends 0317"),
+      ("GX40217", "see GX40", "ends 0217"),
+      ("GX40617", "MET-41", ""),
+      ("SN550123", "MET-41", "ends 0123"),
+    ]))
+    kent = "case: KENT-7\nbicycle: blue tandem\n"
+    rest = "case: MET-41\na case reference is withheld; ask a coordinator\n{warning}"
+    expect run_command("check GX40?17") == printed("strong\n{kent}{description_withheld}{rest}")
+    expect run_command("check GX40517") == printed("exact\n{kent}")
+    expect run_command("check GX40917X") == printed("weak\n")
+  })
+}
+
+test "add warns only of the description that it's given, and has saved" with scenarios {
+  add = "registry add GX51700C --case KENT-7"
+  with_no_registry(() => {
+    expect run_command("{add} --description 700c") == CommandResult {
+      stdout: "registered\n",
+      stderr: "started a new registry in data/registry.json\n{reword}",
+    }
+
+    expect run_command(add) == printed("registered\n")
+    expect run_command("registry add GX51700C --case 'see 1700' --description 700c")
+      == failed(1, "that case reference would give a frame number away; choose another")
+    expect run_command("{add} --description 'red Trek'") == printed("registered\n")
+    expect run_command("check GX51700C") == printed("exact\ncase: KENT-7\nbicycle: red Trek\n")
   })
 }
 

@@ -47,20 +47,22 @@ pub fn change<E>(apply: readonly fn(edit Registry) fails E) {
   })
 }
 
-// Like `change`, but starts a registry if there's none, and returns true if it did. That takes just
+pub data Changed { registry: Registry, is_new: Bool }
+
+// Like `change`, but starts a registry if there's none, and returns what it saved. That takes just
 // one save, so that a crash can't leave an empty registry behind.
-pub fn start_or_change<E>(apply: readonly fn(edit Registry) fails E) -> Bool {
+pub fn start_or_change<E>(apply: readonly fn(edit Registry) fails E) -> Changed {
   system.private_file_modes()
   io.make_folders(folder())
-  var is_new = false
+  var registry = Registry(), is_new = false
   io.update(file(), contents => {
     is_new = contents is none
-    var registry = if contents is some(saved) { decode(saved) } else { Registry() }
+    registry = if contents is some(saved) { decode(saved) } else { Registry() }
     apply(edit registry)
     encode(registry)
   })
 
-  is_new
+  Changed { registry, is_new }
 }
 
 // Whether these are the same entries, in the same order.

@@ -81,10 +81,20 @@ pub spec fn is_case_withheld(registry: Registry, typed: FrameNumber) -> Bool {
 
 // The named cases that have a hit whose description isn't shown.
 pub spec fn cases_partly_described(registry: Registry, typed: FrameNumber) -> [CaseReference] {
-  cases_to_show(registry, typed).filter(reference => {
-    any bicycle in bicycles_among(registry.entries, registry, typed) {
-      bicycle.reference == reference and not bicycles_to_show(registry, typed).has(bicycle)
-    }
+  missing_any(
+    cases_to_show(registry, typed),
+    bicycles_among(registry.entries, registry, typed),
+    bicycles_to_show(registry, typed),
+  )
+}
+
+pub spec fn missing_any(
+  cases: [CaseReference],
+  bicycles: [Bicycle],
+  shown: [Bicycle],
+) -> [CaseReference] {
+  cases.filter(reference => {
+    any bicycle in bicycles { bicycle.reference == reference and not shown.has(bicycle) }
   })
 }
 

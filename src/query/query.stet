@@ -11,8 +11,9 @@ import /src/registry/disclosure {
 }
 import /src/registry/registry { Bicycle, Entry, Registry }
 import ./findings {
-  bicycles_among, bicycles_to_show, cases_among, cases_to_show, distance_of, expected_output,
-  is_case_withheld, is_hit, is_nearest, is_warning_due, printout, strength_found, without_telling,
+  bicycles_among, bicycles_to_show, cases_among, cases_partly_described, cases_to_show, distance_of,
+  expected_output, is_case_withheld, is_hit, is_nearest, is_warning_due, missing_any, printout,
+  strength_found, without_telling,
 }
 
 // This leaves out the typed number, because on an exact match that's the registered one.
@@ -20,6 +21,7 @@ pub data Answer {
   strength: Strength,
   references: List<CaseReference> = [],
   bicycles: List<Bicycle> = [],
+  partly_described: List<CaseReference> = [],  // the cases that have a description withheld
   is_any_withheld: Bool = false,
   has_warning: Bool = false,  // that a ? may have fitted an innocent bicycle
 }
@@ -29,6 +31,7 @@ pub fn look_up(registry: Registry, typed: FrameNumber) -> Answer {
   claim result.strength == strength_found(registry, typed)
   claim result.references == cases_to_show(registry, typed)
   claim result.bicycles == bicycles_to_show(registry, typed)
+  claim result.partly_described == cases_partly_described(registry, typed)
   claim result.is_any_withheld == is_case_withheld(registry, typed)
   claim result.has_warning == is_warning_due(result.strength, typed)
 
@@ -160,8 +163,15 @@ pub fn look_up(registry: Registry, typed: FrameNumber) -> Answer {
   nearest = bicycles_at(smallest, registry, distances)
   prove nearest.keys() == bicycles_among(registry.entries, registry, typed)
   prove every bicycle in nearest { cases.has(bicycle.reference) }
-  bicycles = safe_bicycles(nearest, telling, registry)
-  Answer { strength, references, bicycles, is_any_withheld, has_warning: not typed.is_whole() }
+  (bicycles, partly_described) = describe(references, nearest, telling, registry)
+  Answer {
+    strength,
+    references,
+    bicycles,
+    partly_described,
+    is_any_withheld,
+    has_warning: not typed.is_whole(),
+  }
 }
 
 // The descriptions of the entries at this distance, each once in its case and oldest first.
@@ -201,20 +211,36 @@ spec fn marks_hits(
 }
 
 // Leaves out the bicycles of withheld cases, and those whose descriptions give a number away.
-fn safe_bicycles(
+// Returns the rest, and the named cases that have lost one.
+fn describe(
+  named: [CaseReference],
   bicycles: Set<Bicycle>,
   withheld: Set<CaseReference>,
   registry: Registry,
-) -> List<Bicycle> {
+) -> (List<Bicycle>, List<CaseReference>) {
   claim if every bicycle in bicycles {
     withheld.has(bicycle.reference) == registry.is_given_away_by(bicycle.reference)
   } {
-    result == without_telling(bicycles.keys(), registry)
+    result.0 == without_telling(bicycles.keys(), registry)
   }
 
+  claim result.1 == missing_any(named, bicycles.keys(), result.0)
+
   telling = registry.telling_bicycles(bicycles)
-  bicycles.keys()
+  shown = bicycles.keys()
     .filter(bicycle => not withheld.has(bicycle.reference) and not telling.has(bicycle))
+  left_out =
+    bicycles.keys().filter(bicycle => withheld.has(bicycle.reference) or telling.has(bicycle))
+  prove every bicycle in bicycles.keys() { left_out.has(bicycle) == not shown.has(bicycle) }
+  (shown, cases_with_any(left_out, named))
+}
+
+fn cases_with_any(bicycles: [Bicycle], cases: [CaseReference]) -> List<CaseReference> {
+  claim result
+    == cases.filter(reference => any bicycle in bicycles { bicycle.reference == reference })
+
+  references = Set.of(bicycles.map(bicycle => bicycle.reference))
+  cases.filter(reference => references.has(reference))
 }
 
 // The cases of the entries at this distance, each once and oldest first.
@@ -278,13 +304,17 @@ proof fn safe_cases_are_shown(
 }
 
 pub fn Answer.report(self) -> Text {
-  claim result.bytes
-    == printout(@strength, @references, @bicycles, [], @is_any_withheld, @has_warning)
+  claim result.bytes == printout(
+    @strength, @references, @bicycles, @partly_described, @is_any_withheld, @has_warning,
+  )
 
   by_case = @bicycles.group_by(bicycle => bicycle.reference)
+  partly_described = Set.of(@partly_described)
   var report = "{@strength.label}\n"
   for reference in @references {
-    report.add(case_lines(reference, by_case.get(reference) else []))
+    report.add(
+      case_lines(reference, by_case.get(reference) else [], partly_described.has(reference))
+    )
   }
 
   if @is_any_withheld {
@@ -298,13 +328,15 @@ pub fn Answer.report(self) -> Text {
   report
 }
 
-fn case_lines(reference: CaseReference, bicycles: [Bicycle]) -> Text {
+fn case_lines(reference: CaseReference, bicycles: [Bicycle], is_any_withheld: Bool) -> Text {
   claim result.bytes
     == "case: {reference}\n".bytes
       + bicycles.flat_map(bicycle => "bicycle: {bicycle.description}\n".bytes)
+      + (if is_any_withheld { "a description is withheld; ask a coordinator\n" } else { "" }).bytes
 
   var lines = "case: {reference}\n"
   for bicycle in bicycles { lines.add("bicycle: {bicycle.description}\n") }
+  if is_any_withheld { lines.add("a description is withheld; ask a coordinator\n") }
   lines
 }
 
@@ -332,7 +364,7 @@ pub proof fn unreadable_hides_no_case(registry: Registry, at: Size, typed: Frame
 }
 
 // A description is shown only for a nearest entry whose case is named, and then always is, unless
-// it gives a number away.
+// it gives a number away and the case says that one is withheld.
 pub proof fn only_nearest_are_described(registry: Registry, typed: FrameNumber, bicycle: Bicycle) {
   spec answer = look_up(registry, typed)
   claim if answer.bicycles.has(bicycle) {
@@ -347,7 +379,8 @@ pub proof fn only_nearest_are_described(registry: Registry, typed: FrameNumber, 
     if entry.describes(bicycle)
         and is_nearest(entry, registry, typed)
         and answer.references.has(entry.reference) {
-      answer.bicycles.has(bicycle) or registry.is_given_away_in(bicycle)
+      answer.bicycles.has(bicycle)
+        or (registry.is_given_away_in(bicycle) and answer.partly_described.has(entry.reference))
     }
   }
 
@@ -417,6 +450,7 @@ pub proof fn numbers_are_hidden(
   require strength_found(a, typed_a) == strength_found(b, typed_b)
   require cases_to_show(a, typed_a) == cases_to_show(b, typed_b)
   require bicycles_to_show(a, typed_a) == bicycles_to_show(b, typed_b)
+  require cases_partly_described(a, typed_a) == cases_partly_described(b, typed_b)
   require is_case_withheld(a, typed_a) == is_case_withheld(b, typed_b)
   require if strength_found(a, typed_a).names_case {
     typed_a.chars.has('?') == typed_b.chars.has('?')

@@ -116,6 +116,13 @@ pub fn Registry.telling_among(self, references: Set<CaseReference>) -> Set<CaseR
   telling
 }
 
+pub fn Registry.withholds(self, description: Description, reference: CaseReference) -> Bool {
+  claim result == @is_given_away_in(Bicycle { reference, description })
+
+  bicycle = Bicycle { reference, description }
+  @telling_bicycles(Set.of([bicycle])).has(bicycle)
+}
+
 // Returns those of the bicycles whose descriptions would give a number away.
 pub fn Registry.telling_bicycles(self, bicycles: Set<Bicycle>) -> Set<Bicycle> {
   claim every bicycle in bicycles { result.has(bicycle) == @is_given_away_in(bicycle) }

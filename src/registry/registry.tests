@@ -118,14 +118,13 @@ test "a number that's mostly marks doesn't make every reference telling" {
 // Says whether this description of WTU108552C, in the case MET-41, gives a number away.
 fn is_telling(written: Str, others: [(Str, Str, Description?)] = []) -> Bool {
   description = Description.read(written) else panic("a test's description is invalid")
-  bicycle = Bicycle { reference: "MET-41", description }
   var registry = Registry()
   registry.add(number_of("WTU108552C"), "MET-41", description)
   for (number, reference, other) in others {
     registry.add(number_of(number), reference_of(reference), other)
   }
 
-  registry.telling_bicycles(Set.of([bicycle])).has(bicycle)
+  registry.withholds(description, "MET-41")
 }
 
 test "a description gives its own number away as a reference would" {
