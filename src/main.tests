@@ -302,6 +302,24 @@ test "no character that can be seen is refused in a number" {
   }
 }
 
+const not_plain = "use plain letters and digits in a frame number, and leave out other marks"
+
+test "a number that isn't plain is refused, and isn't called weak or none" with scenarios {
+  typed =
+    each("WTU.108.552.C", "ＷＴＵ108552C", "WTU108552C.", "WTU108？5？C", "--number=WTU108552C")
+  with_one_entry(() => {
+    expect run_command("check '{typed}'") == failed(2, not_plain)
+  })
+}
+
+test "a number that isn't plain can't be registered" with scenarios {
+  number = each("S/N WTU108552C", "АВС108552", "WTU108552C, GX40917", "WTU108*52C")
+  with_one_entry(() => {
+    expect run_command("registry add '{number}' --case MET-41") == failed(2, not_plain)
+    expect read_file(registry_file) == one_entry
+  })
+}
+
 const not_whole = "only a whole frame number can be registered"
 
 test "a number with a ? can't be registered, whatever else is wrong" with scenarios {
