@@ -6,8 +6,8 @@ import system
 import unicode
 import ./matching/distance { unread_count }
 import ./matching/frame_number { FrameNumber, unreadable }
-import ./matching/spelling { normal_form }
-import ./query/findings { expected_output }
+import ./matching/spelling { is_plainly_written, normal_form }
+import ./query/findings { expected_output, strength_found }
 import ./query/query
 import ./registry/case_reference { CaseReference, is_invisible }
 import ./registry/description { Description }
@@ -106,6 +106,13 @@ fn check_number(typed: FrameNumber) {
     any storage.load() returned registry { output == expected_output(registry, typed) }
   }
 
+  // Nobody is told weak or none for a number that isn't plain.
+  claim before io.write_stdout(_) {
+    is_plainly_written(typed.chars) or any storage.load() returned registry {
+      strength_found(registry, typed) is :strong | :exact
+    }
+  }
+
   claim if succeeds { io.write_stdout returned _ }
 
   // It fails only if loading or printing does, so no refusal depends on what's registered.
@@ -159,6 +166,9 @@ fn run(command: Command) {
   claim before add(number, _, _) { not number.chars.has('?') }
   claim (fails BadArgument.partial_number)
     == (command is :registry(:add(number, _, _)) and normal_form(number).has('?'))
+
+  // Nor does one that a volunteer couldn't match by typing what's stamped.
+  claim before add(number, _, _) { is_plainly_written(number.chars) }
 
   match command {
     :check(number) => check_number(read_number_to_check(number.text()))

@@ -29,6 +29,12 @@ pub spec fn normal_chars(chars: [Char]) -> [Char] {
   chars.filter(c => not is_space_or_dash(c)).map(c => capital(c))
 }
 
+// Whether a number's normal form has only what's stamped on frames, or typed for what can't be
+// read.
+pub spec fn is_plainly_written(chars: [Char]) -> Bool {
+  every c in chars { 'A' <= c <= 'Z' or '0' <= c <= '9' or c == '?' }
+}
+
 // This is true, but the prover can't follow Unicode's tables that far. So the claims that need it
 // have it as their condition, and frame_number.tests tries it on every character.
 pub spec fn is_normalizing_stable() -> Bool {
