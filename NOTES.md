@@ -4,6 +4,8 @@
 - **Adding a number can get an older description withheld,** as GX51700C does to "700c wheels" on
   another bicycle in its case. `check` then says so, but `add` warns only of the description that
   it's given. Should it warn of the others too?
+- **A frame that's stamped in another alphabet can't be registered,** since its number isn't plain.
+  Is there a way that coordinators and volunteers should all spell such a number?
 
 ## Rules that must always hold
 1. A query never shows me a registered number or a part of one, even when it fails. For a case
@@ -33,6 +35,7 @@
 13. I see a description only for a nearest entry, under its own case, so never in a weak or none
     answer, or for a withheld case.
 14. If a named case has a nearest entry whose description I don't see, I'm told so under that case.
+15. I'm never told "weak" or "none" for a number that isn't plain, and `add` takes no such number.
 
 ## Other rules
 - An exact match gives the case, as a strong one does.
@@ -40,11 +43,13 @@
   someone with a close guess and many tries can work out a number from the strengths.
 - The costs, and the limits of strong and weak, are those in README.md. Strong is for likely
   misreadings and `?` alone, because bicycles from one batch differ by a digit.
-- Wide forms, other alphabets and separate accents count as wrong characters. Case goes letter by
-  letter, in no particular language, so `ß` isn't `SS`, and `ı` is read as `I` while `İ` isn't.
+- Wide forms, other alphabets and accents aren't plain. Case goes letter by letter, in no particular
+  language, so `ß` isn't `SS`, and `ı` is read as a plain `I` while `İ` isn't.
+- `check` needs the registry before it can refuse a number as not plain, so a missing or damaged one
+  is reported instead.
 - A frame number needs a character that isn't a space or a dash. Case, spaces and dashes are
   Unicode's, and an invisible character, such as a mark of direction, is a space. Other marks, such
-  as `/` and `.`, count as characters.
+  as `/` and `.`, count as characters, and aren't plain.
 - `check` and `add` refuse a number with anything else that can't be printed, such as a control code
   or a byte that isn't UTF-8. `retire` accepts it, in case the file has one.
 - A number that breaks a rule on `?` gets that rule's error, whatever else is wrong with it, with
@@ -57,7 +62,7 @@
 - A description is one printable line too, with something visible in it, trimmed and compared
   exactly. A registry with a saved one that isn't is damaged. A command takes one description at
   most, and `retire` takes none. A mistake in the number or the reference is reported first.
-- Adding an entry that's already there succeeds, unless its number has a `?`. It keeps its place,
+- Adding an entry that's already there succeeds, unless its number is refused. It keeps its place,
   and nothing changes but its description, if one is given. Retiring one that isn't there is
   refused. A retired entry is erased, with its description.
 - If several entries are equally near, each of their cases is named once, oldest entry first.

@@ -29,16 +29,25 @@ Build it with `stet build -o tmp/framecheck`, and put that file on your PATH.
     $ framecheck check WTU108552C
     none
 
-**Type a number in the plain characters that are stamped on the frame.** A wide `Ｗ`, a Cyrillic `В`
-for `B`, or an accent that's typed apart from its letter counts as a wrong character, and a stolen
-bicycle may then come out as weak or none.
-
 Quote a number that has spaces. The exit code is 0 for any answer, 1 for a change that's refused,
 2 for a mistake in the command line, and 3 if the registry or the output can't be read or written.
 
 The registry is registry.json, in the folder that FRAMECHECK_DATA names, or else in ./data. **It's
 plain text, so whoever can read that file has the list.** A new one is private to its owner. Let
 volunteers run only `framecheck check` as that owner, and don't hand them a copy.
+
+## What to type
+**Use plain letters and digits, and leave out other marks.** A number is plain if it has only A to
+Z, 0 to 9 and `?`, apart from case, spaces and dashes. A dot, a slash, a wide `Ｗ` or a Cyrillic `В`
+isn't. `add` refuses such a number and exits with 2, and so does `check` in place of weak or none.
+
+**An older registry may hold a number that isn't plain.** It still matches if it's typed with its
+marks, but without them it comes out as weak or none. So look through registry.json for such
+numbers, and re-register each. Add it plainly, giving its description again, and then retire it as
+it was saved:
+
+    $ framecheck registry add WTU108552C --case MET-41 --description "red Trek hybrid"
+    $ framecheck registry retire "S/N WTU108552C" --case MET-41
 
 ## Strengths
 Case, spaces and dashes are ignored, and an invisible character counts as a space. A likely
@@ -141,8 +150,10 @@ Proved, of a query:
 - Descriptions never change the strength, the cases that are named, or whether one is withheld.
 - A registry that's missing or can't be read never gives an answer, not even "none". That a damaged
   one gives no answer is only tested.
-- Once the file has been read, a query fails only if it's found damaged or the answer can't be
-  printed.
+- A number that isn't plain is never told weak or none, and is refused as not plain only in their
+  place.
+- Once the file has been read, a query fails only in that way, or if the file is found damaged or
+  the answer can't be printed.
 
 Proved, of keeping numbers hidden:
 - An answer is the strength, the cases, their descriptions, the notices of what's withheld and the
@@ -159,7 +170,7 @@ case, and what's shown may include the character under a `?`. Someone with many 
 out numbers from the answers, and the proofs say nothing about how long a query takes.
 
 Proved, of changes to the list of entries:
-- `add` refuses a number as not whole just when it has a `?`.
+- `add` refuses a number as not whole just when it has a `?`, and adds none that isn't plain.
 - A new entry with a valid number, reference and description is refused just when its reference
   gives a number away, or another entry's reference gives its number away. Otherwise it goes last.
 - An entry that's added again keeps its place. Only its description changes, and only if one is
@@ -180,7 +191,7 @@ Also only tested:
 - which characters outside ASCII are spaces, dashes or cases of one letter, and that tidying a
   number's case, spaces and dashes a second time changes nothing. The proof about saving relies on
   that. Both are tested on every character.
-- that `check` and `add` accept a printable number, and refuse control codes and broken text
+- that `check` accepts a printable number and `add` a plain one, and that both refuse control codes and broken text
 - that `add` trims a description, refuses one that's blank or isn't one printable line, and warns of
   one that's withheld
 - splitting the command line, the exit codes, and that the error messages repeat no number

@@ -47,6 +47,7 @@ table BadArgument | message: Str {
   garbled_number  | "that frame number has a character that can't be printed; type it again"
   too_unreadable  | "too little of that number is readable; clean it and read it again"
   partial_number  | "only a whole frame number can be registered"
+  not_plain       | "use plain letters and digits in a frame number, and leave out other marks"
   reference       | "a case reference has to be one line of printable text"
   description     | "a description has to be one line of printable text"
 }
@@ -67,6 +68,7 @@ fn read_number_to_add(written: Str) -> FrameNumber {
   number = read_any_number(written)
   if not number.is_whole() { fail BadArgument.partial_number }
   refuse_garbled(number)
+  if not number.is_plain() { fail BadArgument.not_plain }
   number
 }
 
@@ -115,10 +117,19 @@ fn check_number(typed: FrameNumber) {
 
   claim if succeeds { io.write_stdout returned _ }
 
-  // It fails only if loading or printing does, so no refusal depends on what's registered.
-  claim fails == (storage.load failed _ or io.write_stdout failed _)
+  // That refusal takes the place of no other answer, and doesn't tell weak from none. Otherwise it
+  // fails only if loading or printing does.
+  claim (fails BadArgument.not_plain)
+    == (not is_plainly_written(typed.chars) and any storage.load() returned registry {
+      strength_found(registry, typed) is :weak | :no_match
+    })
+
+  claim fails == (storage.load failed _ or io.write_stdout failed _ or fails BadArgument.not_plain)
 
   answer = query.look_up(storage.load(), typed)
+
+  // A saved number may have marks, so one that isn't plain is refused only once it has missed.
+  if not answer.strength.names_case and not typed.is_plain() { fail BadArgument.not_plain }
   io.write_stdout(answer.report())
 }
 

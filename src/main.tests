@@ -163,7 +163,7 @@ test "punctuation doesn't hide a number in its reference" with scenarios {
     ("QW7733", "QW\u{2060}77\u{2060}33"),
   )
   with_one_entry(() => {
-    expect run_command("registry add {number} --case {reference}")
+    expect run_command("registry add {number.replace("/", "")} --case {reference}")
       == failed(1, "that case reference would give a frame number away; choose another")
 
     write_file(registry_file, one_entry.replace("WTU108552C", number).replace("MET-41", reference))
@@ -293,12 +293,18 @@ test "no character that can't be seen ever counts in a number" {
   }
 }
 
-test "no character that can be seen is refused in a number" {
+test "any character that can be seen is looked up, and just the plain ones are registered" {
+  // The last three are other cases of I, S and K.
+  plain = "ABCDEFGHIJKLMNOPQRSTUVWXYZabcdefghijklmnopqrstuvwxyz0123456789ıſ\u{212a}".char_list()
   for code in 0..=0x10ffff {
     c = Char.of(u32(code)) else continue
     if not unicode.is_printable(c) { continue }
     expect read_number_to_check("ABC{c}123") succeeds
-    if c != '?' { expect read_number_to_add("A{c}1") succeeds }
+    if plain.has(c) or FrameNumber.read("{c}") is none {
+      expect read_number_to_add("A{c}1") succeeds
+    } else if c != '?' {
+      expect read_number_to_add("A{c}1") fails :not_plain
+    }
   }
 }
 
@@ -317,6 +323,33 @@ test "a number that isn't plain can't be registered" with scenarios {
   with_one_entry(() => {
     expect run_command("registry add '{number}' --case MET-41") == failed(2, not_plain)
     expect read_file(registry_file) == one_entry
+  })
+}
+
+test "a saved number with marks still matches, until it's registered plainly" with scenarios {
+  with_one_entry(() => {
+    write_entries([("GX40/917", "KENT-7")])
+    saved = read_file(registry_file)
+    expect run_command("check GX40/917") == printed("exact\ncase: KENT-7\n")
+    expect run_command("check GX4O/917") == printed("strong\ncase: KENT-7\n")
+    expect run_command("check GX40/9?7") == printed("strong\ncase: KENT-7\n{warning}")
+    expect run_command("check GX40/927") == failed(2, not_plain)
+    expect run_command("registry add GX40/917 --case KENT-7 {each("", "--description red")}")
+      == failed(2, not_plain)
+    expect read_file(registry_file) == saved
+
+    expect run_command("registry add GX40917 --case KENT-7") == printed("registered\n")
+    expect run_command("registry retire GX40/917 --case KENT-7") == printed("retired\n")
+    expect run_command("check GX40917") == printed("exact\ncase: KENT-7\n")
+  })
+}
+
+test "a number that isn't plain starts no registry, and doesn't hide a missing one" with scenarios {
+  with_no_registry(() => {
+    expect run_command("registry add GX40/917 --case {each("KENT-7", "' '")}")
+      == failed(2, not_plain)
+    expect run_command("check GX40/917")
+      == failed(3, "there's no registry; set FRAMECHECK_DATA to its folder")
   })
 }
 
@@ -375,8 +408,8 @@ test "a query can't have three ?, or any with fewer than six other characters" w
 
 test "a query may have two ? and six other characters, or be short with none" with scenarios {
   with_one_entry(() => {
-    expect run_command("check {each("SN5501?", "?SN5501?", "SN/55.??", "S", "S？？？")}")
-      == printed("none\n")
+    expect run_command("check {each("SN5501?", "?SN5501?", "S")}") == printed("none\n")
+    expect run_command("check {each("SN/55.??", "S？？？")}") == failed(2, not_plain)
     expect run_command("check SN5501?\u{1d}")
       == failed(2, "that frame number has a character that can't be printed; type it again")
   })

@@ -13,6 +13,7 @@ WARNING = "part of the number was unreadable; tell the police contact\n"
 WITHHELD = "a description is withheld; ask a coordinator\n"
 REWORD = "that description would give a frame number away, so it's withheld; reword it\n"
 TOO_LITTLE = "framecheck: too little of that number is readable; clean it and read it again\n"
+NOT_PLAIN = "framecheck: use plain letters and digits in a frame number, and leave out other marks\n"
 rng = random.Random(1)
 
 
@@ -51,6 +52,10 @@ def distance(a, b):
 
 def normal(text):
     return text.upper().replace(" ", "").replace("-", "")
+
+
+def is_plain(number):
+    return set(normal(number)) <= set(ALPHABET + "?")
 
 
 def runs(text, length):
@@ -129,7 +134,11 @@ def compare(entries, typed, descriptions={}):
     if "?" in typed and (typed.count("?") > 2 or len(normal(typed).replace("?", "")) < 6):
         assert answer == (2, "", TOO_LITTLE), (typed, answer)
         return "refused"
-    assert answer == (0, expected_answer(entries, typed, descriptions), ""), (typed, answer)
+    expected = expected_answer(entries, typed, descriptions)
+    if expected in ("weak\n", "none\n") and not is_plain(typed):
+        assert answer == (2, "", NOT_PLAIN), (typed, answer)
+        return "not plain"
+    assert answer == (0, expected, ""), (typed, answer)
     return answer[1].split()[0]
 
 
@@ -168,6 +177,19 @@ def draw_number():
     return "".join(c + rng.choice([""] * 9 + ["/"]) for c in chars)
 
 
+def test_marks():
+    numbers = [draw_number() for _ in range(30)]
+    entries = [(number, "#") for number in numbers]
+    write_registry(entries)
+    outcomes = set()
+    for _ in range(300):
+        typed = rng.choice(numbers)
+        at = rng.randrange(len(typed) + 1)
+        typed = typed[:at] + rng.choice(["", rng.choice("./:@[`{_*ＷВÉ٣")]) + typed[at:]
+        outcomes.add(compare(entries, rng.choice([typed, misread(typed)]) + "-"))
+    assert outcomes == {"exact", "strong", "weak", "none", "not plain"}, outcomes
+
+
 def in_look_alikes(text):
     return "".join(rng.choice([b for b in ALPHABET if look_alike(a, b)] or [a]) for a in text)
 
@@ -184,6 +206,9 @@ def draw_reference(number):
 
 
 def compare_add(entries, added):
+    if not is_plain(added[0]):
+        assert run("registry", "add", added[0], f"--case={added[1]}") == (2, "", NOT_PLAIN)
+        return compare_add(entries, (added[0].replace("/", ""), added[1]))
     after = entries + [added]
     if added in entries:
         expected = ""
@@ -251,7 +276,11 @@ def test_descriptions():
                     descriptions[entry] = rng.choice(texts)
                     arguments.append(f"--description= {descriptions[entry]} ")
                     warning = REWORD if gives_away(descriptions[entry], entry[1], entries) else ""
-                assert run("registry", "add", *arguments) == (0, "registered\n", warning)
+                if is_plain(entry[0]):
+                    assert run("registry", "add", *arguments) == (0, "registered\n", warning)
+                else:
+                    assert run("registry", "add", *arguments) == (2, "", NOT_PLAIN)
+                    write_registry(entries, descriptions)  # An older registry may hold it.
             with open("data/registry.json") as file:
                 assert json.load(file) == as_saved(entries, descriptions)
             for typed in [stem + "??", entry[0], misread(entry[0])]:
@@ -353,6 +382,7 @@ os.environ["FRAMECHECK_DATA"] = "data"
 test_every_pair_of_characters()
 test_misread_numbers()
 test_unreadable_characters()
+test_marks()
 test_references_made_of_numbers()
 test_every_pair_in_a_reference()
 test_question_marks_in_references()

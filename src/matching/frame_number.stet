@@ -2,7 +2,9 @@
 pub module
 
 import unicode
-import ./spelling { capital, is_normal, is_normalizing_stable, is_space_or_dash, normal_form }
+import ./spelling {
+  capital, is_normal, is_normalizing_stable, is_plainly_written, is_space_or_dash, normal_form,
+}
 
 // What's typed in place of one character that can't be read.
 pub const unreadable = '?'
@@ -23,6 +25,12 @@ pub fn FrameNumber.read(written: Str) -> FrameNumber? {
 }
 
 pub fn FrameNumber.is_whole(self) -> Bool { not @chars.has(unreadable) }
+
+pub fn FrameNumber.is_plain(self) -> Bool {
+  claim result == is_plainly_written(@chars)
+
+  @chars.all(c => c is 'A'..='Z' | '0'..='9' or c == unreadable)
+}
 
 pub fn normalize(written: Str) -> List<Char> {
   claim result == normal_form(written)
