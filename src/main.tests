@@ -663,6 +663,20 @@ test "add warns only of the description that it's given, and has saved" with sce
   })
 }
 
+const respelled = "that bicycle is already in that case, under another spelling of its reference"
+
+test "a bicycle isn't added to its case again under another spelling" with scenarios {
+  reference = each("met-41", "met 41", "MET41", "MET-41\u{200b}", "MET\u{2011}41")
+  with_one_entry(() => {
+    add = "registry add {each("WTU108552C", "wtu-108552c")} --case '{reference}'"
+    expect run_command("{add} --description 'red Trek hybrid'") == failed(1, respelled)
+    expect read_file(registry_file) == one_entry
+
+    expect run_command("registry retire WTU108552C --case MET-41") == printed("retired\n")
+    expect run_command("check WTU108552C") == printed("none\n")
+  })
+}
+
 test "the help for add mentions the description" with scenarios {
   with_no_registry(() => {
     outcome = run_command("registry add --help")
