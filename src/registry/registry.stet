@@ -2,6 +2,7 @@
 pub module
 
 import /src/matching/frame_number { FrameNumber }
+import /src/matching/spelling { normal_form }
 import ./case_reference { CaseReference }
 import ./description { Description }
 import ./disclosure { gives_away_other, gives_away_own }
@@ -235,6 +236,14 @@ spec fn Registry.is_discreet(self) -> Bool {
   every entry in @entries { not @is_given_away_by(entry.reference) }
 }
 
+// Whether the number is in this case, however its reference is spelled.
+spec fn Registry.has_in_any_spelling(self, number: FrameNumber, reference: CaseReference) -> Bool {
+  any entry in @entries {
+    entry.number.chars() == number.chars
+      and normal_form(Str(entry.reference)) == normal_form(Str(reference))
+  }
+}
+
 // Adding an entry that's already there changes nothing but its description, if one is given.
 pub fn Registry.add(
   edit self,
@@ -245,6 +254,11 @@ pub fn Registry.add(
   claim succeeds == @has(number, reference)
   claim keeps_other_entries(old self, self, number, reference)
   claim if (old self).is_discreet() { @is_discreet() }
+
+  // A bicycle never gets a second entry in its case, which would outlast retiring the first.
+  claim if (old self).has_in_any_spelling(number, reference) {
+    @entries.size == (old @entries).size
+  }
 
   // A new entry is refused just when its reference gives a number away, or its number is given
   // away.
