@@ -23,7 +23,9 @@
 6. I'm never told "none" because the registry couldn't be read.
 7. An entry stays in the registry until a coordinator retires that very entry, whatever crashes and
    whoever else is working. After that it matches nothing.
-8. A reference that gives no number away is accepted, and is shown as it was saved.
+8. A reference that gives no number away is accepted, and is shown as it was saved. But a bicycle
+   never gets a new entry under a reference that differs from one of its own only in case, spaces
+   and dashes.
 9. Where no saved number has a `?`: if I type a stolen bicycle's number correctly but for one or two
    `?`, within the limits, the answer is strong, never exact, and I get its case or am told that one
    is withheld.
@@ -57,8 +59,10 @@
 - An entry is a number and a case reference together. A number may be in several cases, and a case
   may have several numbers. `retire` needs both, and a near miss retires nothing. A command takes
   one entry, so a second `--case` is refused.
-- A case reference is one printable line, with something visible in it. It's trimmed, and otherwise
-  compared exactly.
+- A case reference is one printable line, with something visible in it. It's trimmed, and but for
+  rule 8 it's compared exactly. So another bicycle may be added under `met-41`, and isn't in MET-41.
+- A new entry that's there under another spelling gets that refusal, even if its reference would
+  give a number away. The refusal doesn't name the other spelling, which may be withheld.
 - A description is one printable line too, with something visible in it, trimmed and compared
   exactly. A registry with a saved one that isn't is damaged. A command takes one description at
   most, and `retire` takes none. A mistake in the number or the reference is reported first.

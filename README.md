@@ -95,6 +95,12 @@ has 2019 in it.
 `add` saves such a description, and warns on standard error that you should reword it. A number
 that's added later can get a description withheld too, and then only `check` says so.
 
+## One spelling for each case
+`add` exits with 1 if the bicycle is already under a reference that differs only in case, spaces and
+dashes, such as MET-41 for `met 41`. `check` shows the saved spelling. To change it, retire the
+entry and add it again. References are otherwise compared exactly, so if an older registry has a
+bicycle under two spellings, retire it from both.
+
 ## Case references that give a number away
 Anyone who runs `check` may see a case reference. Every entry in the case is its own. It gives a
 number away if it holds:
@@ -171,8 +177,9 @@ out numbers from the answers, and the proofs say nothing about how long a query 
 
 Proved, of changes to the list of entries:
 - `add` refuses a number as not whole just when it has a `?`, and adds none that isn't plain.
-- A new entry with a valid number, reference and description is refused just when its reference
-  gives a number away, or another entry's reference gives its number away. Otherwise it goes last.
+- A new entry with a valid number, reference and description is refused just when its number is
+  already under another spelling of its reference, its reference gives a number away, or another
+  entry's reference gives its number away. Otherwise it goes last.
 - An entry that's added again keeps its place. Only its description changes, and only if one is
   given.
 - Retiring is refused just when the entry isn't there.

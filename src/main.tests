@@ -677,6 +677,32 @@ test "a bicycle isn't added to its case again under another spelling" with scena
   })
 }
 
+test "references are otherwise compared exactly" with scenarios {
+  with_one_entry(() => {
+    expect run_command("registry retire WTU108552C --case met-41")
+      == failed(1, "no entry has that number and that case reference")
+    entry = each("WTU108552C --case MET/41", "WTU108552C --case MET-4I", "WTU1O8552C --case met-41")
+    expect run_command("registry add {entry}") == printed("registered\n")
+  })
+}
+
+test "a bicycle that's saved under two spellings can be described under each" with scenarios {
+  with_one_entry(() => {
+    write_entries([("GX77", "MET-9"), ("GX77", "met-9")])
+    expect run_command("registry add GX77 --case met-9 --description red")
+      == printed("registered\n")
+    expect run_command("registry add GX77 --case MET9") == failed(1, respelled)
+    expect run_command("check GX77") == printed("exact\ncase: MET-9\ncase: met-9\nbicycle: red\n")
+  })
+}
+
+test "another spelling of a withheld reference is refused without repeating it" with scenarios {
+  with_one_entry(() => {
+    write_entries([("WTU108552C", "see WTU108552C")])
+    expect run_command("registry add WTU108552C --case see-wtu108552c") == failed(1, respelled)
+  })
+}
+
 test "the help for add mentions the description" with scenarios {
   with_no_registry(() => {
     outcome = run_command("registry add --help")
@@ -752,6 +778,12 @@ test "a new description and another command act as if one ran after the other" w
     "registry add WTU108552C --case MET-41 --description blue",
   )
   with_one_entry(() => check_concurrent(describe, other, reads))
+}
+
+test "of two spellings that are added at once, one is refused" with scenarios {
+  with_one_entry(() => {
+    check_concurrent(Concurrent.add.arguments, "registry add GX77 --case met-9", reads)
+  })
 }
 
 test "two coordinators who start the registry at once both keep their entry" with scenarios {

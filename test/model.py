@@ -14,6 +14,7 @@ WITHHELD = "a description is withheld; ask a coordinator\n"
 REWORD = "that description would give a frame number away, so it's withheld; reword it\n"
 TOO_LITTLE = "framecheck: too little of that number is readable; clean it and read it again\n"
 NOT_PLAIN = "framecheck: use plain letters and digits in a frame number, and leave out other marks\n"
+RESPELLED = "framecheck: that bicycle is already in that case, under another spelling of its reference"
 rng = random.Random(1)
 
 
@@ -212,6 +213,8 @@ def compare_add(entries, added):
     after = entries + [added]
     if added in entries:
         expected = ""
+    elif (added[0], normal(added[1])) in [(number, normal(case)) for number, case in entries]:
+        expected = RESPELLED
     elif is_telling(added[1], after):
         expected = "choose another"
     else:
@@ -236,6 +239,17 @@ def test_references_made_of_numbers():
         write_registry(entries)
         refusals.add(compare_add(entries, added))
     assert refusals == {"", "choose another", "replace it first"}, refusals
+
+
+def test_spellings_of_a_case():
+    cases = ["MET-41", "met 41", "M-E-T41", "MET/41", "MET-4I", "MET-411", "-", "- -"]
+    pairs = list(itertools.product(["GX70", "GX7O"], cases))
+    refusals = set()
+    for _ in range(200):
+        entries = rng.sample(pairs, 3)
+        write_registry(entries)
+        refusals.add(compare_add(entries, rng.choice(pairs)))
+    assert refusals == {"", RESPELLED}, refusals
 
 
 def test_every_pair_in_a_reference():
@@ -384,6 +398,7 @@ test_misread_numbers()
 test_unreadable_characters()
 test_marks()
 test_references_made_of_numbers()
+test_spellings_of_a_case()
 test_every_pair_in_a_reference()
 test_question_marks_in_references()
 test_descriptions()

@@ -1,7 +1,7 @@
 // The stolen bicycles, and the changes that coordinators make to them.
 pub module
 
-import /src/matching/frame_number { FrameNumber }
+import /src/matching/frame_number { FrameNumber, normalize }
 import /src/matching/spelling { normal_form }
 import ./case_reference { CaseReference }
 import ./description { Description }
@@ -21,11 +21,19 @@ pub data Bicycle { reference: CaseReference, description: Description }
 
 pub type Registry { pub readonly entries: List<Entry> }
 
-pub type Refusal = not_registered | telling_reference | given_away_by(CaseReference)
+pub type Refusal =
+  | not_registered
+  | respelled_reference
+  | telling_reference
+  | given_away_by(CaseReference)
 
 pub fn Refusal.message(self) -> Text {
   match self {
     :not_registered => "no entry has that number and that case reference"
+
+    // The other spelling isn't named, since it may be one that's withheld.
+    :respelled_reference =>
+      "that bicycle is already in that case, under another spelling of its reference"
     :telling_reference => "that case reference would give a frame number away; choose another"
     :given_away_by(reference) => {
       "the case reference {reference} would give that number away; replace it first"
@@ -260,18 +268,21 @@ pub fn Registry.add(
     @entries.size == (old @entries).size
   }
 
-  // A new entry is refused just when its reference gives a number away, or its number is given
-  // away.
+  // A new entry is refused just when it's there under another spelling, its reference gives a
+  // number away, or its number is given away.
   spec is_new = not (old self).has(number, reference)
+  spec is_respelled = is_new and (old self).has_in_any_spelling(number, reference)
   spec is_telling =
     gives_away_own(Str(reference), number.chars) or (old self).is_given_away_by(reference)
   claim fails
     == (is_new
-      and (is_telling
+      and (is_respelled
+        or is_telling
         or any entry in old @entries { gives_away(entry.reference, number.chars, reference) }))
 
   // The refusal says which reference has to change.
-  claim (fails Refusal.telling_reference) == (is_new and is_telling)
+  claim (fails Refusal.respelled_reference) == is_respelled
+  claim (fails Refusal.telling_reference) == (is_new and not is_respelled and is_telling)
   claim never (fails Refusal.not_registered)
   claim if fails Refusal.given_away_by(other) {
     gives_away(other, number.chars, reference)
@@ -298,6 +309,13 @@ pub fn Registry.add(
     }
 
     return
+  }
+
+  spelling = normalize(Str(reference))
+  if @entries.any(
+    entry => entry.number.equals(number) and normalize(Str(entry.reference)) == spelling
+  ) {
+    fail Refusal.respelled_reference
   }
 
   added = Entry(number, reference, description)
