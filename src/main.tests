@@ -353,6 +353,20 @@ test "a number that isn't plain starts no registry, and doesn't hide a missing o
   })
 }
 
+const too_long = "that's too long for a frame number; give one number at a time"
+
+test "a pasted list is refused, whatever the registry holds" with scenarios {
+  list = "WTU108552C\nAB77341906\nGX40517799\nWTU777000K\nSN5501"
+  command = each("check '{list}'", "registry add '{list}' --case MET-41")
+  with_no_registry(() => {
+    for contents in [one_entry, "damaged"] {
+      write_file(registry_file, contents)
+      expect run_command(command) == failed(2, too_long)
+      expect read_file(registry_file) == contents
+    }
+  })
+}
+
 const not_whole = "only a whole frame number can be registered"
 
 test "a number with a ? can't be registered, whatever else is wrong" with scenarios {
