@@ -181,6 +181,10 @@ fn run(command: Command) {
   // Nor does one that a volunteer couldn't match by typing what's stamped.
   claim before add(number, _, _) { is_plainly_written(number.chars) }
 
+  // Nothing longer than any frame number is looked up or registered.
+  claim before check_number(typed) { typed.chars.size <= 40 }
+  claim before add(number, _, _) { number.chars.size <= 40 }
+
   match command {
     :check(number) => check_number(read_number_to_check(number.text()))
     :registry(:add(number, case, looks)) => {
