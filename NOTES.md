@@ -18,8 +18,8 @@
 4. The strength depends only on the smallest distance, and a smaller one is never weaker.
 5. If I read a stolen bicycle's number correctly, or with up to three places that are a likely
    misreading or a `?`, I get a case reference, or am told that it's withheld. That's so long as I
-   keep to the limits on `?`, and a saved `?` counts as such a place too. I never get one for a
-   number that differs in any other way.
+   keep to the limits on `?` and on length, and a saved `?` counts as such a place too. I never get
+   one for a number that differs in any other way.
 6. I'm never told "none" because the registry couldn't be read.
 7. An entry stays in the registry until a coordinator retires that very entry, whatever crashes and
    whoever else is working. After that it matches nothing.
@@ -38,6 +38,8 @@
     answer, or for a withheld case.
 14. If a named case has a nearest entry whose description I don't see, I'm told so under that case.
 15. I'm never told "weak" or "none" for a number that isn't plain, and `add` takes no such number.
+16. `check` and `add` refuse a number of more than 40 characters, not counting spaces and dashes,
+    without reading the registry.
 
 ## Other rules
 - An exact match gives the case, as a strong one does.
@@ -55,7 +57,7 @@
 - `check` and `add` refuse a number with anything else that can't be printed, such as a control code
   or a byte that isn't UTF-8. `retire` accepts it, in case the file has one.
 - A number that breaks a rule on `?` gets that rule's error, whatever else is wrong with it, with
-  the case reference or with the registry.
+  the case reference or with the registry. After that come unprintable, too long and not plain.
 - An entry is a number and a case reference together. A number may be in several cases, and a case
   may have several numbers. `retire` needs both, and a near miss retires nothing. A command takes
   one entry, so a second `--case` is refused.

@@ -41,6 +41,10 @@ volunteers run only `framecheck check` as that owner, and don't hand them a copy
 Z, 0 to 9 and `?`, apart from case, spaces and dashes. A dot, a slash, a wide `Ｗ` or a Cyrillic `В`
 isn't. `add` refuses such a number and exits with 2, and so does `check` in place of weak or none.
 
+**Give one number at a time, and nothing else.** `check` and `add` exit with 2 for more than 40
+characters, not counting spaces and dashes. A shorter list, or a number with a label such as `SN`,
+is still read as one number, so a stolen bicycle may then come out as weak or none.
+
 **An older registry may hold a number that isn't plain.** It still matches if it's typed with its
 marks, but without them it comes out as weak or none. So look through registry.json for such
 numbers, and re-register each. Add it plainly, giving its description again, and then retire it as
@@ -48,6 +52,8 @@ it was saved:
 
     $ framecheck registry add WTU108552C --case MET-41 --description "red Trek hybrid"
     $ framecheck registry retire "S/N WTU108552C" --case MET-41
+
+Do the same for each bicycle in a saved list. A saved number that's too long can't be matched.
 
 ## Strengths
 Case, spaces and dashes are ignored, and an invisible character counts as a space. A likely
@@ -156,6 +162,8 @@ Proved, of a query:
 - Descriptions never change the strength, the cases that are named, or whether one is withheld.
 - A registry that's missing or can't be read never gives an answer, not even "none". That a damaged
   one gives no answer is only tested.
+- A printable number within the limits on `?` is looked up if it has 1 to 40 characters. A longer
+  one is refused as too long, and then the registry isn't read.
 - A number that isn't plain is never told weak or none, and is refused as not plain only in their
   place.
 - Once the file has been read, a query fails only in that way, or if the file is found damaged or
@@ -176,7 +184,8 @@ case, and what's shown may include the character under a `?`. Someone with many 
 out numbers from the answers, and the proofs say nothing about how long a query takes.
 
 Proved, of changes to the list of entries:
-- `add` refuses a number as not whole just when it has a `?`, and adds none that isn't plain.
+- `add` refuses a number as not whole just when it has a `?`, and adds none that's too long or
+  isn't plain.
 - A new entry with a valid number, reference and description is refused just when its number is
   already under another spelling of its reference, its reference gives a number away, or another
   entry's reference gives its number away. Otherwise it goes last.

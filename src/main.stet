@@ -42,11 +42,15 @@ Looks is cli.Cli { description as "--description TEXT" }
 const most_unreadable = 2
 const fewest_readable = 6
 
+// Anything longer is taken for a list.
+const longest_number = 40
+
 table BadArgument | message: Str {
   number          | "a frame number needs more than spaces and dashes"
   garbled_number  | "that frame number has a character that can't be printed; type it again"
   too_unreadable  | "too little of that number is readable; clean it and read it again"
   partial_number  | "only a whole frame number can be registered"
+  too_long        | "that's too long for a frame number; give one number at a time"
   not_plain       | "use plain letters and digits in a frame number, and leave out other marks"
   reference       | "a case reference has to be one line of printable text"
   description     | "a description has to be one line of printable text"
@@ -60,6 +64,7 @@ fn read_number_to_check(written: Str) -> FrameNumber {
   }
 
   refuse_garbled(number)
+  refuse_long(number)
   number
 }
 
@@ -68,6 +73,7 @@ fn read_number_to_add(written: Str) -> FrameNumber {
   number = read_any_number(written)
   if not number.is_whole() { fail BadArgument.partial_number }
   refuse_garbled(number)
+  refuse_long(number)
   if not number.is_plain() { fail BadArgument.not_plain }
   number
 }
@@ -75,6 +81,10 @@ fn read_number_to_add(written: Str) -> FrameNumber {
 // A control code or a byte of another encoding isn't on any frame, and would spoil the match.
 fn refuse_garbled(number: FrameNumber) {
   if not number.chars.all(c => unicode.is_printable(c)) { fail BadArgument.garbled_number }
+}
+
+fn refuse_long(number: FrameNumber) {
+  if number.chars.size > longest_number { fail BadArgument.too_long }
 }
 
 fn Case.read_reference(self) -> CaseReference {
@@ -154,6 +164,10 @@ spec fn is_too_unreadable(chars: [Char]) -> Bool {
   unread_count(chars) > 2 or (chars.has('?') and chars.size - unread_count(chars) < 6)
 }
 
+spec fn is_printable(chars: [Char]) -> Bool {
+  every c in chars { unicode.is_printable(c) }
+}
+
 fn run(command: Command) {
   // A query is about the number that was typed, and prints nothing beside its answer.
   claim before check_number(typed) {
@@ -184,6 +198,29 @@ fn run(command: Command) {
   // Nothing longer than any frame number is looked up or registered.
   claim before check_number(typed) { typed.chars.size <= 40 }
   claim before add(number, _, _) { number.chars.size <= 40 }
+
+  // That refusal comes after those for ? and for what can't be printed, and opens no registry.
+  claim (fails BadArgument.too_long) == match command {
+    :check(number) => {
+      chars = normal_form(number.text())
+      chars.size > 40 and is_printable(chars) and not is_too_unreadable(chars)
+    }
+    :registry(:add(number, _, _)) => {
+      chars = normal_form(number)
+      chars.size > 40 and is_printable(chars) and not chars.has('?')
+    }
+    :registry(:retire(_, _)) => false
+  }
+
+  claim if fails BadArgument.too_long { storage.load never called and add never called }
+
+  // Every other printable number is looked up, plain or not.
+  claim if command is :check(number) {
+    chars = normal_form(number.text())
+    if 1 <= chars.size <= 40 and is_printable(chars) and not is_too_unreadable(chars) {
+      check_number called
+    }
+  }
 
   match command {
     :check(number) => check_number(read_number_to_check(number.text()))

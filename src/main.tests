@@ -367,6 +367,45 @@ test "a pasted list is refused, whatever the registry holds" with scenarios {
   })
 }
 
+test "a number may have 40 characters, not counting spaces and dashes" with scenarios {
+  number = "AB12 - \u{200b}".repeat(10)
+  with_one_entry(() => {
+    expect run_command("registry add '{number}' --case MET-9") == printed("registered\n")
+    expect run_command("check '{number}'") == printed("exact\ncase: MET-9\n")
+    expect run_command("registry add '{number}X' --case MET-9") == failed(2, too_long)
+    expect run_command("check '{number}{each("X", "?")}'") == failed(2, too_long)
+
+    write_entries([("Ж".repeat(40), "MET-9")])
+    expect run_command("check {"ж".repeat(40)}") == printed("exact\ncase: MET-9\n")
+  })
+}
+
+test "too long comes after the errors for ? and broken text, and before not plain" with scenarios {
+  long = "A.".repeat(21)
+  garbled = "that frame number has a character that can't be printed; type it again"
+  with_no_registry(() => {
+    expect run_command("check {long}???") == failed(2, too_unreadable)
+    expect run_command("registry add {long}? --case MET-9") == failed(2, not_whole)
+    for command in ["check", "registry add --case MET-9"] {
+      expect run_command("{command} {long}\u{1d}") == failed(2, garbled)
+      expect run_command("{command} {long}") == failed(2, too_long)
+    }
+
+    expect read_file(registry_file) is none
+  })
+}
+
+test "a saved number that's too long spoils no query, and can be retired" with scenarios {
+  long = "AB12".repeat(11)
+  with_one_entry(() => {
+    write_entries([("WTU108552C", "MET-41"), (long, "KENT-7")])
+    expect run_command("check WTU108552C") == printed("exact\ncase: MET-41\n")
+    expect run_command("check {long}") == failed(2, too_long)
+    expect run_command("registry retire {long} --case KENT-7") == printed("retired\n")
+    expect read_file(registry_file) == one_entry
+  })
+}
+
 const not_whole = "only a whole frame number can be registered"
 
 test "a number with a ? can't be registered, whatever else is wrong" with scenarios {

@@ -13,6 +13,7 @@ WARNING = "part of the number was unreadable; tell the police contact\n"
 WITHHELD = "a description is withheld; ask a coordinator\n"
 REWORD = "that description would give a frame number away, so it's withheld; reword it\n"
 TOO_LITTLE = "framecheck: too little of that number is readable; clean it and read it again\n"
+TOO_LONG = "framecheck: that's too long for a frame number; give one number at a time\n"
 NOT_PLAIN = "framecheck: use plain letters and digits in a frame number, and leave out other marks\n"
 RESPELLED = "framecheck: that bicycle is already in that case, under another spelling of its reference"
 rng = random.Random(1)
@@ -135,6 +136,9 @@ def compare(entries, typed, descriptions={}):
     if "?" in typed and (typed.count("?") > 2 or len(normal(typed).replace("?", "")) < 6):
         assert answer == (2, "", TOO_LITTLE), (typed, answer)
         return "refused"
+    if len(normal(typed)) > 40:
+        assert answer == (2, "", TOO_LONG), (typed, answer)
+        return "too long"
     expected = expected_answer(entries, typed, descriptions)
     if expected in ("weak\n", "none\n") and not is_plain(typed):
         assert answer == (2, "", NOT_PLAIN), (typed, answer)
@@ -189,6 +193,16 @@ def test_marks():
         typed = typed[:at] + rng.choice(["", rng.choice("./:@[`{_*ＷВÉ٣")]) + typed[at:]
         outcomes.add(compare(entries, rng.choice([typed, misread(typed)]) + "-"))
     assert outcomes == {"exact", "strong", "weak", "none", "not plain"}, outcomes
+
+
+def test_long_numbers():
+    outcomes = set()
+    for _ in range(100):
+        number = "".join(rng.choices(ALPHABET + "/", k=rng.randint(39, 42)))
+        entries = [(number, "#")]
+        write_registry(entries)
+        outcomes.add(compare(entries, misread(obscure(number, rng.choice([0, 0, 1, 3])))))
+    assert outcomes >= {"strong", "refused", "too long", "not plain"}, outcomes
 
 
 def in_look_alikes(text):
@@ -324,6 +338,9 @@ def test_large_registry():
     assert run("check", "gx 7712") == (0, "exact\ncase: KENT/5\n", "")
     assert run("registry", "retire", "GX7712", "--case", "KENT/5") == (0, "retired\n", "")
     assert run("check", "gx 7712") == (0, "none\n", "")
+    pasted = [number for number, _ in many_entries()[:10_000]]
+    assert run("check", "\n".join(pasted)) == (2, "", TOO_LONG)
+    assert run("check", "\n".join(pasted[:4])) == (0, "none\n", "")
 
 
 def test_number_in_many_cases():
@@ -397,6 +414,7 @@ test_every_pair_of_characters()
 test_misread_numbers()
 test_unreadable_characters()
 test_marks()
+test_long_numbers()
 test_references_made_of_numbers()
 test_spellings_of_a_case()
 test_every_pair_in_a_reference()
