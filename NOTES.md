@@ -31,8 +31,8 @@
    is withheld.
 10. No answer or error shows what is under a `?`. Whether I'm told that too little is readable
     depends only on what I typed, and whether I get the warning only on that and the strength.
-11. Nobody may trawl the registry with `?`. `check` takes two at most, and then only with six other
-    characters or more. `add` takes none.
+11. `check` takes two `?` at most, and then only with six other characters or more. `add` takes
+    none.
 12. Descriptions never change the strength that I'm told, or which cases are named.
 13. I see a description only for a nearest entry, under its own case, so never in a weak or none
     answer, or for a withheld case.
@@ -44,7 +44,7 @@
 ## Other rules
 - An exact match gives the case, as a strong one does.
 - The permissions of the registry's file decide who is a coordinator. Queries aren't rationed, so
-  someone with a close guess and many tries can work out a number from the strengths.
+  someone with many tries can work out numbers from the strengths, even within the limits on `?`.
 - The costs, and the limits of strong and weak, are those in README.md. Strong is for likely
   misreadings and `?` alone, because bicycles from one batch differ by a digit.
 - Wide forms, other alphabets and accents aren't plain. Case goes letter by letter, in no particular

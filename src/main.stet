@@ -38,7 +38,7 @@ Command is cli.Cli
 Case is cli.Cli { reference as "--case REFERENCE" }
 Looks is cli.Cli { description as "--description TEXT" }
 
-// These keep anyone from trawling the registry with ?.
+// These limit how many numbers one query with ? can fit.
 const most_unreadable = 2
 const fewest_readable = 6
 
