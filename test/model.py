@@ -387,6 +387,14 @@ def test_large_case_is_described():
     assert run("check", "GX4017?") == (0, "strong\ncase: KENT/1\n" + lines + WITHHELD + WARNING, "")
 
 
+def test_long_description_in_large_case():
+    write_registry([(number, "KENT/1") for number, _ in many_entries()])
+    text = "red Trek hybrid, " * 7000 + "bent rack"
+    added = run("registry", "add", "GX7712", "--case=KENT/1", f"--description={text}")
+    assert added == (0, "registered\n", "")
+    assert run("check", "GX7712") == (0, f"exact\ncase: KENT/1\nbicycle: {text}\n", "")
+
+
 def test_every_kind_of_tie():
     """Half of the registry ties, so that work for each pair of entries can't finish in time."""
     typed = "0" * 20
@@ -425,5 +433,6 @@ test_large_registry()
 test_whole_batch_fits()
 test_whole_batch_is_described()
 test_large_case_is_described()
+test_long_description_in_large_case()
 test_every_kind_of_tie()
 test_number_in_many_cases()

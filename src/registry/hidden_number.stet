@@ -72,9 +72,9 @@ pub fn holding_part(numbers: [read HiddenNumber], texts: [Str]) -> Set<Str> {
     result.has(written) == any number in numbers { gives_away_own(written, number.chars()) }
   }
 
-  // Most cases have one bicycle, and most matches describe one. Those need no index.
-  if numbers.size == 1 or texts.size == 1 {
-    return Set.of(texts.filter(written => numbers.any(number => number.is_legible_in(written))))
+  // Most cases have one bicycle, and need no index.
+  if numbers is [only] {
+    return Set.of(texts.filter(written => only.is_legible_in(written)))
   }
 
   var with_marks = CaseIndex(), without = CaseIndex()
