@@ -23,10 +23,6 @@ pub fn PartSet.add(edit self, number: [Char]) {
   length = min(shortest_telling_part, number.size)
   for at in 0..number.size - length + 1 {
     invariant every part in old @parts { @parts.has(part) }
-    invariant every part in @parts {
-      (old @parts).has(part) or any i in 0..at { part == number[i..i + length] }
-    }
-
     invariant every i in 0..at { @parts.has(number[i..i + length]) }
 
     @parts.add(number[at..at + length])

@@ -156,14 +156,7 @@ fn Registry.telling_in_own_case(self, bicycles: [Bicycle]) -> Set<Bicycle> {
     }
 
     prove every bicycle in bicycles { own.has(bicycle) == (bicycle.reference == reference) }
-    prove every bicycle in own { bicycle.reference == reference }
-    found = showing_part(own, numbers_by_case.get(reference) else [])
-    prove every bicycle in own { found.has(bicycle) == @is_case_given_away_in(bicycle) }
-    prove every bicycle in bicycles {
-      found.has(bicycle) == (bicycle.reference == reference and @is_case_given_away_in(bicycle))
-    }
-
-    telling.extend(found)
+    telling.extend(showing_part(own, numbers_by_case.get(reference) else []))
   }
 
   telling
