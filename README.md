@@ -53,7 +53,8 @@ it was saved:
     $ framecheck registry add WTU108552C --case MET-41 --description "red Trek hybrid"
     $ framecheck registry retire "S/N WTU108552C" --case MET-41
 
-Do the same for each bicycle in a saved list. A saved number that's too long can't be matched.
+If a list was saved as one number, add each of its bicycles, and then retire the list. A saved
+number of more than 40 characters can be retired, but not matched.
 
 ## Strengths
 Case, spaces and dashes are ignored, and an invisible character counts as a space. A likely
@@ -179,9 +180,9 @@ Proved, of keeping numbers hidden:
   - all of a number in its case in likely misreadings, if that has six or more letters or digits
 
 **That doesn't keep every part of a number hidden.** The disguises listed above get through. A
-description can show up to seven characters in a row of a number in another
-case, and what's shown may include the character under a `?`. Someone with many tries can also work
-out numbers from the answers, and the proofs say nothing about how long a query takes.
+description can show up to seven characters in a row of a number in another case, and what's shown
+may include the character under a `?`. Someone with many tries can also work out numbers from the
+answers, and the proofs say nothing about how long a query takes.
 
 Proved, of changes to the list of entries:
 - `add` refuses a number as not whole just when it has a `?`, and adds none that's too long or
@@ -207,7 +208,7 @@ Also only tested:
 - which characters outside ASCII are spaces, dashes or cases of one letter, and that tidying a
   number's case, spaces and dashes a second time changes nothing. The proof about saving relies on
   that. Both are tested on every character.
-- that `check` accepts a printable number and `add` a plain one, and that both refuse control codes and broken text
+- that `add` accepts a plain number, and that `check` and `add` refuse control codes and broken text
 - that `add` trims a description, refuses one that's blank or isn't one printable line, and warns of
   one that's withheld
 - splitting the command line, the exit codes, and that the error messages repeat no number
@@ -216,4 +217,5 @@ Also only tested:
   took about two seconds and 300 MB, and a query up to five seconds if the numbers were 17 random
   characters. Where half of them or more tied, a query took up to about 7 seconds, and up to 1.1 GB
   if every tied reference held a long number. A description for each entry added about half a second
-  and up to 200 MB, and a query took about 8 seconds where all million tied with different ones.
+  and up to 200 MB, and a query took about 8 seconds and 1 GB where all million tied with different
+  ones.
