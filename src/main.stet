@@ -9,9 +9,10 @@ import ./matching/frame_number { FrameNumber, unreadable }
 import ./matching/spelling { is_plainly_written, normal_form }
 import ./query/findings { expected_output, strength_found }
 import ./query/query
-import ./registry/case_reference { CaseReference, is_invisible }
+import ./registry/case_reference { CaseReference }
 import ./registry/description { Description }
 import ./registry/hidden_number { HiddenNumber }
+import ./registry/printable { is_invisible }
 import ./registry/registry { Refusal }
 import ./storage
 

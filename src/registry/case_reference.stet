@@ -2,16 +2,9 @@
 pub module
 
 import unicode
+import ./printable { is_printable_line }
 
 pub type CaseReference = distinct Text where is_printable_line(it) and unicode.trim(it) == it
-
-internal fn is_printable_line(text: Str) -> Bool {
-  not text.is_empty() and text.chars.all(c => not c.is_unsafe_to_print())
-}
-
-pub fn is_invisible(text: Str) -> Bool {
-  text.chars.all(c => c.is_space() or unicode.is_default_ignorable(c))
-}
 
 pub fn CaseReference.read(written: Str) -> CaseReference? {
   claim every reference: CaseReference {

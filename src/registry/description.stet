@@ -2,7 +2,7 @@
 pub module
 
 import unicode
-import ./case_reference { is_invisible, is_printable_line }
+import ./printable { is_invisible, is_printable_line }
 
 pub type Description = distinct Text
   where is_printable_line(it) and not is_invisible(it) and unicode.trim(it) == it
