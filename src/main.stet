@@ -3,16 +3,18 @@ import cli
 import io
 import settings
 import system
-import unicode
-import ./matching/distance { unread_count }
-import ./matching/frame_number { FrameNumber, unreadable }
+import ./arguments {
+  BadArgument, read_any_number, read_any_reference, read_description, read_number_to_add,
+  read_number_to_check, read_reference_to_add,
+}
+import ./matching/frame_number { FrameNumber }
 import ./matching/spelling { is_plainly_written, normal_form }
+import ./number_limits { refusal_to_add, refusal_to_check, refusal_to_retire }
 import ./query/findings { expected_output, strength_found }
 import ./query/query
 import ./registry/case_reference { CaseReference }
 import ./registry/description { Description }
 import ./registry/hidden_number { HiddenNumber }
-import ./registry/printable { is_invisible }
 import ./registry/registry { Refusal }
 import ./storage
 
@@ -38,74 +40,6 @@ data Looks {
 Command is cli.Cli
 Case is cli.Cli { reference as "--case REFERENCE" }
 Looks is cli.Cli { description as "--description TEXT" }
-
-// These limit how many numbers one query with ? can fit.
-const most_unreadable = 2
-const fewest_readable = 6
-
-// Anything longer is taken for a list.
-const longest_number = 40
-
-table BadArgument | message: Str {
-  number          | "a frame number needs more than spaces and dashes"
-  garbled_number  | "that frame number has a character that can't be printed; type it again"
-  too_unreadable  | "too little of that number is readable; clean it and read it again"
-  partial_number  | "only a whole frame number can be registered"
-  too_long        | "that's too long for a frame number; give one number at a time"
-  not_plain       | "use plain letters and digits in a frame number, and leave out other marks"
-  reference       | "a case reference has to be one line of printable text"
-  description     | "a description has to be one line of printable text"
-}
-
-fn read_number_to_check(written: Str) -> FrameNumber {
-  number = read_any_number(written)
-  unread = number.chars.count(c => c == unreadable)
-  if unread > most_unreadable or (unread > 0 and number.chars.size - unread < fewest_readable) {
-    fail BadArgument.too_unreadable
-  }
-
-  refuse_garbled(number)
-  refuse_long(number)
-  number
-}
-
-// A registered ? would flag a whole batch of bicycles for good.
-fn read_number_to_add(written: Str) -> FrameNumber {
-  number = read_any_number(written)
-  if not number.is_whole() { fail BadArgument.partial_number }
-  refuse_garbled(number)
-  refuse_long(number)
-  if not number.is_plain() { fail BadArgument.not_plain }
-  number
-}
-
-// A control code or a byte of another encoding isn't on any frame, and would spoil the match.
-fn refuse_garbled(number: FrameNumber) {
-  if not number.chars.all(c => unicode.is_printable(c)) { fail BadArgument.garbled_number }
-}
-
-fn refuse_long(number: FrameNumber) {
-  if number.chars.size > longest_number { fail BadArgument.too_long }
-}
-
-fn Case.read_reference(self) -> CaseReference {
-  if is_invisible(@reference) { fail BadArgument.reference }
-  @read_any_reference()
-}
-
-fn Looks.read_description(self) -> Description? {
-  written = try @description
-  Description.read(written) else fail BadArgument.description
-}
-
-// These two accept all that the file may hold, so that any entry can be retired.
-fn read_any_number(written: Str) -> FrameNumber {
-  FrameNumber.read(written) else fail BadArgument.number
-}
-
-fn Case.read_any_reference(self) -> CaseReference {
-  CaseReference.read(@reference) else fail BadArgument.reference
-}
 
 fn check_number(typed: FrameNumber) {
   claim never uses files except [files.read]
@@ -161,15 +95,34 @@ fn retire(number: FrameNumber, reference: CaseReference) {
   Console.print("retired")
 }
 
-spec fn is_too_unreadable(chars: [Char]) -> Bool {
-  unread_count(chars) > 2 or (chars.has('?') and chars.size - unread_count(chars) < 6)
-}
-
-spec fn is_printable(chars: [Char]) -> Bool {
-  every c in chars { unicode.is_printable(c) }
+spec fn refusal_of_number(command: Command) -> BadArgument? {
+  match command {
+    :check(number) => refusal_to_check(normal_form(number.text()))
+    :registry(:add(number, _, _)) => refusal_to_add(normal_form(number))
+    :registry(:retire(number, _)) => refusal_to_retire(normal_form(number))
+  }
 }
 
 fn run(command: Command) {
+  // A number that breaks a limit is refused for that reason, and the registry isn't opened.
+  spec refusal = refusal_of_number(command)
+  claim if refusal is some(due) {
+    (fails BadArgument(reason) and reason == due)
+      and storage.load never called
+      and io.write_stdout never called
+      and add never called
+  }
+
+  // No other number is given such a reason, but `check_number` may find that one isn't plain.
+  claim if fails BadArgument(reason) {
+    refusal == reason or reason is :not_plain | :reference | :description
+  }
+
+  // No number that breaks a limit is looked up or registered, and every other query is looked up.
+  claim before check_number(typed) { refusal_to_check(typed.chars) is none }
+  claim before add(number, _, _) { refusal_to_add(number.chars) is none }
+  claim if command is :check(_) and refusal is none { check_number called }
+
   // A query is about the number that was typed, and prints nothing beside its answer.
   claim before check_number(typed) {
     command is :check(number) and typed.chars == normal_form(number.text())
@@ -179,56 +132,16 @@ fn run(command: Command) {
     io.write_stdout.calls.size <= 1 and Console.print never called and Log.line never called
   }
 
-  // What was typed alone decides whether too little is readable, and then the registry isn't
-  // opened.
-  claim (fails BadArgument.too_unreadable)
-    == (command is :check(number) and is_too_unreadable(normal_form(number.text())))
-  claim before check_number(typed) { not is_too_unreadable(typed.chars) }
-  claim if fails BadArgument.too_unreadable {
-    storage.load never called and io.write_stdout never called
-  }
-
-  // No number with a ? gets as far as being added, and only `add` refuses one for having it.
-  claim before add(number, _, _) { not number.chars.has('?') }
-  claim (fails BadArgument.partial_number)
-    == (command is :registry(:add(number, _, _)) and normal_form(number).has('?'))
-
-  // Nor does one that a volunteer couldn't match by typing what's stamped.
-  claim before add(number, _, _) { is_plainly_written(number.chars) }
-
-  // Nothing longer than any frame number is looked up or registered.
-  claim before check_number(typed) { typed.chars.size <= 40 }
-  claim before add(number, _, _) { number.chars.size <= 40 }
-
-  // That refusal comes after those for ? and for what can't be printed, and opens no registry.
-  claim (fails BadArgument.too_long) == match command {
-    :check(number) => {
-      chars = normal_form(number.text())
-      chars.size > 40 and is_printable(chars) and not is_too_unreadable(chars)
-    }
-    :registry(:add(number, _, _)) => {
-      chars = normal_form(number)
-      chars.size > 40 and is_printable(chars) and not chars.has('?')
-    }
-    :registry(:retire(_, _)) => false
-  }
-
-  claim if fails BadArgument.too_long { storage.load never called and add never called }
-
-  // Every other printable number is looked up, plain or not.
-  claim if command is :check(number) {
-    chars = normal_form(number.text())
-    if 1 <= chars.size <= 40 and is_printable(chars) and not is_too_unreadable(chars) {
-      check_number called
-    }
-  }
-
   match command {
     :check(number) => check_number(read_number_to_check(number.text()))
-    :registry(:add(number, case, looks)) => {
-      add(read_number_to_add(number), case.read_reference(), looks.read_description())
+    :registry(:add(number, case, looks)) => add(
+      read_number_to_add(number),
+      read_reference_to_add(case.reference),
+      read_description(looks.description),
+    )
+    :registry(:retire(number, case)) => {
+      retire(read_any_number(number), read_any_reference(case.reference))
     }
-    :registry(:retire(number, case)) => retire(read_any_number(number), case.read_any_reference())
   }
 }
 
