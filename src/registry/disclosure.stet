@@ -5,9 +5,15 @@ pub module
 import unicode
 import /src/matching/costs { is_likely_misreading }
 import /src/matching/spelling { normal_form }
+import ./telling_rule { TellingRule }
 
+// Whether the text has these characters in a row.
 pub spec fn has_run(text: [Char], run: [Char]) -> Bool {
   any at in 0..=text.size - run.size { text[at..at + run.size] == run }
+}
+
+pub spec fn shares_a_run(text: [Char], number: [Char], length: Int) -> Bool {
+  length >= 0 and any at in 0..=number.size - length { has_run(text, number[at..at + length]) }
 }
 
 // Whether the text has these characters in a row, ignoring its case, spaces and dashes.
@@ -33,21 +39,24 @@ pub spec fn differs_everywhere(text: [Char], number: [Char]) -> Bool {
   }
 }
 
-pub spec fn shows_part(text: [Char], number: [Char]) -> Bool {
+// Four characters in a row of the number, or all of a shorter one.
+spec fn shows_four(text: [Char], number: [Char]) -> Bool {
   claim if not number.is_empty() and has_run(text, number) { result }
 
   if number.size < 4 { return not number.is_empty() and has_run(text, number) }
   any at in 0..=number.size - 4 { has_run(text, number[at..at + 4]) }
 }
 
-pub spec fn shows_most(text: [Char], number: [Char]) -> Bool {
+// Eight characters in a row of the number, or all of one that has six or seven.
+spec fn shows_eight(text: [Char], number: [Char]) -> Bool {
   claim if number.size >= 6 and has_run(text, number) { result }
-  claim if result { shows_part(text, number) }
+  claim if result { shows_four(text, number) }
 
   if number.size < 8 { return number.size >= 6 and has_run(text, number) }
   any at in 0..=number.size - 8 { has_run(text, number[at..at + 8]) }
 }
 
+// All of a number of six characters or more, with each as it is or as a likely misreading.
 pub spec fn shows_look_alike(text: [Char], number: [Char]) -> Bool {
   claim result or number.size < 6 or differs_everywhere(text, number)
 
@@ -58,17 +67,22 @@ pub spec fn shows_look_alike(text: [Char], number: [Char]) -> Bool {
   }
 }
 
-pub spec fn gives_away_own(written: Str, number: [Char]) -> Bool {
-  text = normal_form(written)
-  shows_part(text, number)
-    or shows_part(letters_and_digits(text), letters_and_digits(number))
-    or shows_look_alike(text, number)
-    or shows_look_alike(letters_and_digits(text), letters_and_digits(number))
+pub spec fn shows_under(rule: TellingRule, text: [Char], number: [Char]) -> Bool {
+  match rule {
+    :own_case => shows_four(text, number) or shows_look_alike(text, number)
+    :other_case => shows_eight(text, number)
+  }
 }
 
-pub spec fn gives_away_other(written: Str, number: [Char]) -> Bool {
-  claim if result { gives_away_own(written, number) }
-
+// The two are compared with their marks, and then by letters and digits alone.
+pub spec fn gives_away_under(rule: TellingRule, written: Str, number: [Char]) -> Bool {
   text = normal_form(written)
-  shows_most(text, number) or shows_most(letters_and_digits(text), letters_and_digits(number))
+  shows_under(rule, text, number)
+    or shows_under(rule, letters_and_digits(text), letters_and_digits(number))
+}
+
+pub proof fn own_case_is_stricter(written: Str, number: [Char]) {
+  require gives_away_under(:other_case, written, number)
+
+  claim gives_away_under(:own_case, written, number)
 }

@@ -2,7 +2,7 @@
 
 import /src/matching/costs { is_likely_misreading }
 import ./disclosure { shows_look_alike }
-import ./run_set { shortest_telling_number }
+import ./telling_rule { shortest_distinctive_number }
 
 // Characters that a chain of likely misreadings joins are of one family.
 table family_of(c: Char) -> Char {
@@ -23,7 +23,7 @@ fn outline_of(chars: [Char]) -> List<Char> { chars.map(c => family_of(c)) }
 pub type LookAlikeSet { by_outline: Map<List<Char>, List<List<Char>>>, lengths: Set<Size> }
   claim every outline, numbers in @by_outline {
     every number in numbers {
-      number.size >= shortest_telling_number
+      number.size >= shortest_distinctive_number
         and @lengths.has(number.size)
         and outline == outline_of(number)
     }
@@ -42,7 +42,7 @@ pub fn LookAlikeSet.add(edit self, number: [Char]) {
     @meets(text) == ((old self).meets(text) or shows_look_alike(text, number))
   }
 
-  if number.size < shortest_telling_number { return }
+  if number.size < shortest_distinctive_number { return }
   @lengths.add(number.size)
   @by_outline.get_or_insert(outline_of(number), []).push(number)
 }

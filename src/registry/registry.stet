@@ -5,8 +5,8 @@ import /src/matching/frame_number { FrameNumber, normalize }
 import /src/matching/spelling { normal_form }
 import ./case_reference { CaseReference }
 import ./description { Description }
-import ./disclosure { gives_away_other, gives_away_own }
-import ./hidden_number { HiddenNumber, holding_most, holding_part }
+import ./disclosure { gives_away_under }
+import ./hidden_number { HiddenNumber, texts_holding_any }
 
 // Makers reuse each other's numbers, and one theft can take several bicycles. So it takes both
 // the number and the reference to name an entry.
@@ -66,16 +66,10 @@ fn Entry.is_for(self, number: FrameNumber, reference: CaseReference) -> Bool {
   @reference == reference and @number.equals(number)
 }
 
-// A reference is held to a stricter rule for its own entry, because it's shown beside that entry's
-// matches. Across a large registry, any four digits are part of some number.
 fn Entry.is_given_away_by(self, reference: CaseReference) -> Bool {
   claim result == gives_away(reference, @number.chars(), @reference)
 
-  if reference == @reference {
-    @number.is_legible_in(Str(reference))
-  } else {
-    @number.is_mostly_in(Str(reference))
-  }
+  @number.is_held_by(Str(reference), if reference == @reference { :own_case } else { :other_case })
 }
 
 pub fn Registry.new(take entries: List<Entry> = []) -> Registry { Registry { entries } }
@@ -99,12 +93,16 @@ pub fn Registry.is_safe_to_show(self, reference: CaseReference) -> Bool {
 pub fn Registry.telling_among(self, references: Set<CaseReference>) -> Set<CaseReference> {
   claim every reference in references { result.has(reference) == @is_given_away_by(reference) }
 
-  holding =
-    holding_most(@entries.map(entry => entry.number), references.map(reference => Str(reference)))
+  holding = texts_holding_any(
+    @entries.map(entry => entry.number),
+    references.map(reference => Str(reference)),
+    :other_case,
+  )
   var telling = references.filter(reference => holding.has(Str(reference)))
   prove every reference in references {
-    telling.has(reference)
-      == any entry in @entries { gives_away_other(Str(reference), entry.number.chars()) }
+    telling.has(reference) == any entry in @entries {
+      gives_away_under(:other_case, Str(reference), entry.number.chars())
+    }
   }
 
   spec with_most = telling
@@ -113,11 +111,12 @@ pub fn Registry.telling_among(self, references: Set<CaseReference>) -> Set<CaseR
       telling.has(reference)
         == (with_most.has(reference) or any i in 0..at {
           @entries[i].reference == reference
-            and gives_away_own(Str(reference), @entries[i].number.chars())
+            and gives_away_under(:own_case, Str(reference), @entries[i].number.chars())
         })
     }
 
-    if references.has(entry.reference) and entry.number.is_legible_in(Str(entry.reference)) {
+    if references.has(entry.reference)
+        and entry.number.is_held_by(Str(entry.reference), :own_case) {
       telling.add(entry.reference)
     }
   }
@@ -138,7 +137,7 @@ pub fn Registry.telling_bicycles(self, bicycles: Set<Bicycle>) -> Set<Bicycle> {
 
   if bicycles.is_empty() { return Set() }
   descriptions = bicycles.map(bicycle => Str(bicycle.description))
-  holding = holding_most(@entries.map(entry => entry.number), descriptions)
+  holding = texts_holding_any(@entries.map(entry => entry.number), descriptions, :other_case)
   with_own = @telling_in_own_case(bicycles.keys())
   bicycles.filter(bicycle => holding.has(Str(bicycle.description)) or with_own.has(bicycle))
 }
@@ -165,11 +164,12 @@ fn Registry.telling_in_own_case(self, bicycles: [Bicycle]) -> Set<Bicycle> {
 fn showing_part(bicycles: [Bicycle], numbers: [read HiddenNumber]) -> List<Bicycle> {
   claim every bicycle: Bicycle {
     result.has(bicycle)
-      == (bicycles.has(bicycle)
-        and any number in numbers { gives_away_own(Str(bicycle.description), number.chars()) })
+      == (bicycles.has(bicycle) and any number in numbers {
+        gives_away_under(:own_case, Str(bicycle.description), number.chars())
+      })
   }
 
-  holding = holding_part(numbers, bicycles.map(bicycle => Str(bicycle.description)))
+  holding = texts_holding_any(numbers, bicycles.map(bicycle => Str(bicycle.description)), :own_case)
   bicycles.filter(bicycle => holding.has(Str(bicycle.description)))
 }
 
@@ -206,7 +206,7 @@ fn Registry.numbers_in(
 spec fn Registry.is_case_given_away_in(self, bicycle: Bicycle) -> Bool {
   any entry in @entries {
     entry.reference == bicycle.reference
-      and gives_away_own(Str(bicycle.description), entry.number.chars())
+      and gives_away_under(:own_case, Str(bicycle.description), entry.number.chars())
   }
 }
 
@@ -214,18 +214,18 @@ spec fn Registry.is_case_given_away_in(self, bicycle: Bicycle) -> Bool {
 pub spec fn Registry.is_given_away_in(self, bicycle: Bicycle) -> Bool {
   any entry in @entries {
     if entry.reference == bicycle.reference {
-      gives_away_own(Str(bicycle.description), entry.number.chars())
+      gives_away_under(:own_case, Str(bicycle.description), entry.number.chars())
     } else {
-      gives_away_other(Str(bicycle.description), entry.number.chars())
+      gives_away_under(:other_case, Str(bicycle.description), entry.number.chars())
     }
   }
 }
 
 spec fn gives_away(reference: CaseReference, number: [Char], own: CaseReference) -> Bool {
   if reference == own {
-    gives_away_own(Str(reference), number)
+    gives_away_under(:own_case, Str(reference), number)
   } else {
-    gives_away_other(Str(reference), number)
+    gives_away_under(:other_case, Str(reference), number)
   }
 }
 
@@ -265,8 +265,8 @@ pub fn Registry.add(
   // number away, or its number is given away.
   spec is_new = not (old self).has(number, reference)
   spec is_respelled = is_new and (old self).has_in_any_spelling(number, reference)
-  spec is_telling =
-    gives_away_own(Str(reference), number.chars) or (old self).is_given_away_by(reference)
+  spec is_telling = gives_away_under(:own_case, Str(reference), number.chars)
+    or (old self).is_given_away_by(reference)
   claim fails
     == (is_new
       and (is_respelled

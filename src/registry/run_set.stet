@@ -1,31 +1,26 @@
-// The telling runs of many numbers, kept so that a text is searched for all of them at once.
+// Runs from many numbers, kept so that a text is searched for all of them at once.
 
-import ./disclosure { has_run, shows_most }
+import ./disclosure { has_run, shares_a_run }
 import ./sieve { Sieve }
 
-// Less than this turns up in a case reference by chance.
-pub const shortest_telling_number = 6
-pub const longest_telling_run = 8
+pub type RunSet { runs: Set<List<Char>>, shortest: Size, longest: Size }
+  claim every run in @runs { @shortest <= run.size <= @longest }
 
-pub type RunSet { runs: Set<List<Char>> }
-  claim every run in @runs { shortest_telling_number <= run.size <= longest_telling_run }
-
-pub fn RunSet.new() -> RunSet { RunSet { runs: Set() } }
+pub fn RunSet.new() -> RunSet { RunSet { runs: Set(), shortest: 0, longest: 0 } }
 
 pub spec fn RunSet.meets(self, text: [Char]) -> Bool {
   any run in @runs { has_run(text, run) }
 }
 
-// Keeps only the runs that get through the sieve, since the rest are in no text that it was given.
-pub fn RunSet.add(edit self, number: [Char], sieve: Sieve) {
+// Adds the number's runs of this length. With a sieve, it keeps only those that get through, since
+// the rest are in no text that the sieve was given.
+pub fn RunSet.add(edit self, number: [Char], length: Size, sieve: Sieve?) {
   claim every text: [Char] {
-    if sieve.covers(text) {
-      @meets(text) == ((old self).meets(text) or shows_most(text, number))
+    if sieve is none or (sieve is some(given) and given.covers(text)) {
+      @meets(text) == ((old self).meets(text) or shares_a_run(text, number, length))
     }
   }
 
-  if number.size < shortest_telling_number { return }
-  length = min(longest_telling_run, number.size)
   for at in 0..number.size - length + 1 {
     invariant every run in old @runs { @runs.has(run) }
     invariant every run in @runs {
@@ -33,18 +28,27 @@ pub fn RunSet.add(edit self, number: [Char], sieve: Sieve) {
     }
 
     invariant every i in 0..at {
-      @runs.has(number[i..i + length]) or not sieve.lets_through(number[i..i + length])
+      @runs.has(number[i..i + length])
+        or (sieve is some(given) and not given.lets_through(number[i..i + length]))
     }
 
     run = number[at..at + length]
-    if sieve.lets_through(run) { @runs.add(run) }
+    if sieve is some(given) and not given.lets_through(run) { continue }
+    @add_run(run)
   }
+}
+
+fn RunSet.add_run(edit self, run: [Char]) {
+  @shortest = if @runs.is_empty() { run.size } else { min(@shortest, run.size) }
+  @longest = max(@longest, run.size)
+  @runs.add(run)
 }
 
 pub fn RunSet.has_any_in(self, text: [Char]) -> Bool {
   claim result == @meets(text)
 
-  for length in shortest_telling_number..longest_telling_run + 1 {
+  if @runs.is_empty() { return false }
+  for length in @shortest..@longest + 1 {
     for at in 0..text.size - length + 1 {
       invariant every run in @runs {
         run.size != length or every i in 0..at { text[i..i + run.size] != run }

@@ -3,9 +3,11 @@
 
 import bitset { BitSet }
 import ./disclosure { has_run }
+import ./telling_rule { shortest_distinctive_number }
 
-// A run is known by its first few characters.
-const start_size = 6
+// A run is known by its first few characters. The more there are, the fewer runs get through by
+// chance, but the shortest run that's sieved is a whole number of this length.
+const start_size = shortest_distinctive_number
 
 // With texts as long as a typical case reference, about one run in twenty gets through by chance.
 const slots_per_text = 256
