@@ -16,6 +16,7 @@ import ./registry/case_reference { CaseReference }
 import ./registry/description { Description }
 import ./registry/hidden_number { HiddenNumber }
 import ./registry/registry { Refusal }
+import ./registry/withholding { Caption }
 import ./storage
 
 // Matches bicycle frame numbers against a hidden registry of stolen ones.
@@ -83,7 +84,8 @@ fn add(number: FrameNumber, reference: CaseReference, description: Description?)
 
   // Saying so shows up a run from the wrong folder, whose entry no volunteer would ever match.
   if saved.is_new { Log.line("started a new registry in {storage.file()}") }
-  if description is some(text) and saved.registry.withholds(text, reference) {
+  if description is some(text)
+      and Caption.of_description(text, reference).is_withheld(saved.registry) {
     Log.line("that description would give a frame number away, so it's withheld; reword it")
   }
 

@@ -35,7 +35,9 @@ pub fn FrameNumber.is_plain(self) -> Bool {
 pub fn normalize(written: Str) -> List<Char> {
   claim result == normal_form(written)
 
-  written.char_list().filter(c => not is_separator(c)).map(c => upper_case(c))
+  var chars = written.char_list()
+  chars.retain(c => not is_separator(c))
+  chars.map(c => upper_case(c))
 }
 
 // Folding first brings together the letters that have two capitals, such as K and the kelvin sign.

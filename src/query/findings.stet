@@ -6,6 +6,7 @@ import /src/matching/distance { cheapest_edits }
 import /src/matching/frame_number { FrameNumber }
 import /src/matching/strength { Strength }
 import /src/registry/case_reference { CaseReference }
+import /src/registry/disclosure { is_description_telling, is_reference_telling }
 import /src/registry/registry { Bicycle, Entry, Registry }
 
 pub spec fn distance_of(entry: Entry, typed: FrameNumber) -> Int {
@@ -41,7 +42,7 @@ pub spec fn cases_among(
 
   entry = entries.last() else return []
   earlier = cases_among(entries[..entries.size - 1], registry, typed)
-  is_shown = is_hit(entry, registry, typed) and not registry.is_given_away_by(entry.reference)
+  is_shown = is_hit(entry, registry, typed) and not is_reference_telling(entry.reference, registry)
   if is_shown and not earlier.has(entry.reference) { earlier + [entry.reference] } else { earlier }
 }
 
@@ -52,7 +53,8 @@ pub spec fn bicycles_to_show(registry: Registry, typed: FrameNumber) -> [Bicycle
 
 pub spec fn without_telling(bicycles: [Bicycle], registry: Registry) -> [Bicycle] {
   bicycles.filter(bicycle => {
-    not registry.is_given_away_by(bicycle.reference) and not registry.is_given_away_in(bicycle)
+    not is_reference_telling(bicycle.reference, registry)
+      and not is_description_telling(bicycle, registry)
   })
 }
 
@@ -75,7 +77,7 @@ pub spec fn bicycles_among(entries: [Entry], registry: Registry, typed: FrameNum
 
 pub spec fn is_case_withheld(registry: Registry, typed: FrameNumber) -> Bool {
   any entry in registry.entries {
-    is_hit(entry, registry, typed) and registry.is_given_away_by(entry.reference)
+    is_hit(entry, registry, typed) and is_reference_telling(entry.reference, registry)
   }
 }
 

@@ -7,9 +7,11 @@ import /src/matching/spelling { normal_form }
 import /src/matching/strength { Strength }
 import /src/registry/case_reference { CaseReference }
 import /src/registry/disclosure {
-  can_be_read_in, differs_everywhere, letters_and_digits, spells_out,
+  can_be_read_in, differs_everywhere, is_description_telling, is_reference_telling,
+  letters_and_digits, spells_out,
 }
 import /src/registry/registry { Bicycle, Entry, Registry }
+import /src/registry/withholding { Caption, withheld_among }
 import ./findings {
   bicycles_among, bicycles_to_show, cases_among, cases_partly_described, cases_to_show, distance_of,
   expected_output, is_case_withheld, is_hit, is_nearest, is_warning_due, missing_any, printout,
@@ -46,7 +48,7 @@ pub fn look_up(registry: Registry, typed: FrameNumber) -> Answer {
   // A strong or exact match names the cases of the nearest entries, and nothing else names a case.
   claim every entry in registry.entries {
     if result.strength.names_case and is_nearest(entry, registry, typed) {
-      if registry.is_safe_to_show(entry.reference) {
+      if not is_reference_telling(entry.reference, registry) {
         result.references.has(entry.reference)
       } else {
         result.is_any_withheld
@@ -61,10 +63,10 @@ pub fn look_up(registry: Registry, typed: FrameNumber) -> Answer {
   }
 
   // `Registry.add` refuses a telling reference, but a file that was written by hand may have one.
-  claim every reference in result.references { registry.is_safe_to_show(reference) }
+  claim every reference in result.references { not is_reference_telling(reference, registry) }
   claim if result.is_any_withheld {
     result.strength.names_case and any entry in registry.entries {
-      is_nearest(entry, registry, typed) and not registry.is_safe_to_show(entry.reference)
+      is_nearest(entry, registry, typed) and is_reference_telling(entry.reference, registry)
     }
   }
 
@@ -145,19 +147,21 @@ pub fn look_up(registry: Registry, typed: FrameNumber) -> Answer {
     }
   }
 
-  telling = registry.telling_among(cases)
+  withheld = withheld_among(cases.map(reference => Caption.of_reference(reference)), registry)
+  telling = cases.filter(reference => withheld.has(Caption.of_reference(reference)))
   references = cases.keys().filter(reference => not telling.has(reference))
-  prove references == cases.keys().filter(reference => not registry.is_given_away_by(reference))
+  prove references
+    == cases.keys().filter(reference => not is_reference_telling(reference, registry))
   prove every reference in references {
-    cases.has(reference) and not registry.is_given_away_by(reference)
+    cases.has(reference) and not is_reference_telling(reference, registry)
   }
 
   prove every reference in cases {
-    references.has(reference) or registry.is_given_away_by(reference)
+    references.has(reference) or is_reference_telling(reference, registry)
   }
 
   is_any_withheld = cases.any(reference => telling.has(reference))
-  prove is_any_withheld == any reference in cases { registry.is_given_away_by(reference) }
+  prove is_any_withheld == any reference in cases { is_reference_telling(reference, registry) }
   prove is_any_withheld == is_case_withheld(registry, typed)
 
   nearest = bicycles_at(smallest, registry, distances)
@@ -219,14 +223,18 @@ fn describe(
   registry: Registry,
 ) -> (List<Bicycle>, List<CaseReference>) {
   claim if every bicycle in bicycles {
-    withheld.has(bicycle.reference) == registry.is_given_away_by(bicycle.reference)
+    withheld.has(bicycle.reference) == is_reference_telling(bicycle.reference, registry)
   } {
     result.0 == without_telling(bicycles.keys(), registry)
   }
 
   claim result.1 == missing_any(named, bicycles.keys(), result.0)
 
-  telling = registry.telling_bicycles(bicycles)
+  captions = bicycles.map(bicycle => Caption.of_description(bicycle.description, bicycle.reference))
+  holding = withheld_among(captions, registry)
+  telling = bicycles.filter(
+    bicycle => holding.has(Caption.of_description(bicycle.description, bicycle.reference))
+  )
   shown = bicycles.keys()
     .filter(bicycle => not withheld.has(bicycle.reference) and not telling.has(bicycle))
   left_out =
@@ -289,7 +297,7 @@ proof fn safe_cases_are_shown(
   }
 
   claim listed_at(smallest, entries, distances)
-      .filter(reference => not registry.is_given_away_by(reference))
+      .filter(reference => not is_reference_telling(reference, registry))
     == cases_among(entries, registry, typed)
 
   if entries.size > 0 {
@@ -348,7 +356,7 @@ pub proof fn unreadable_hides_no_case(registry: Registry, at: Size, typed: Frame
 
   spec answer = look_up(registry, typed)
   claim answer.strength == :strong and answer.has_warning
-  claim if registry.is_given_away_by(registry.entries[at].reference) {
+  claim if is_reference_telling(registry.entries[at].reference, registry) {
     answer.is_any_withheld
   } else {
     answer.references.has(registry.entries[at].reference)
@@ -380,14 +388,15 @@ pub proof fn only_nearest_are_described(registry: Registry, typed: FrameNumber, 
         and is_nearest(entry, registry, typed)
         and answer.references.has(entry.reference) {
       answer.bicycles.has(bicycle)
-        or (registry.is_given_away_in(bicycle) and answer.partly_described.has(entry.reference))
+        or (is_description_telling(bicycle, registry)
+          and answer.partly_described.has(entry.reference))
     }
   }
 
   prove answer.bicycles.has(bicycle)
     == (bicycles_among(registry.entries, registry, typed).has(bicycle)
-      and not registry.is_given_away_by(bicycle.reference)
-      and not registry.is_given_away_in(bicycle))
+      and not is_reference_telling(bicycle.reference, registry)
+      and not is_description_telling(bicycle, registry))
 }
 
 // However it's punctuated, no description that's shown holds a part of any number in its case, or
@@ -414,7 +423,7 @@ pub proof fn descriptions_show_no_number(
       and (legible.size < 6 or differs_everywhere(letters_and_digits(normal_form(text)), legible))
   }
 
-  prove not registry.is_given_away_in(bicycle)
+  prove not is_description_telling(bicycle, registry)
 }
 
 // Two registries that differ only in descriptions give the same strength and the same cases.
@@ -431,7 +440,7 @@ pub proof fn descriptions_change_no_match(a: Registry, b: Registry, typed: Frame
 
   prove every at, entry in a.entries { is_hit(entry, a, typed) == is_hit(b.entries[at], b, typed) }
   prove every reference: CaseReference {
-    a.is_given_away_by(reference) == b.is_given_away_by(reference)
+    is_reference_telling(reference, a) == is_reference_telling(reference, b)
   }
 
   prove every end in 0..=a.entries.size {

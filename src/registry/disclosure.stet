@@ -5,6 +5,8 @@ pub module
 import unicode
 import /src/matching/costs { is_likely_misreading }
 import /src/matching/spelling { normal_form }
+import ./case_reference { CaseReference }
+import ./registry { Bicycle, Entry, Registry }
 import ./telling_rule { TellingRule }
 
 // Whether the text has these characters in a row.
@@ -85,4 +87,30 @@ pub proof fn own_case_is_stricter(written: Str, number: [Char]) {
   require gives_away_under(:other_case, written, number)
 
   claim gives_away_under(:own_case, written, number)
+}
+
+// Whether a text that's shown under this case gives the entry's number away.
+pub spec fn gives_away(text: Str, case: Str, entry: Entry) -> Bool {
+  if Str(entry.reference) == case {
+    gives_away_under(:own_case, text, entry.number.chars())
+  } else {
+    gives_away_under(:other_case, text, entry.number.chars())
+  }
+}
+
+pub spec fn reference_gives_away(reference: CaseReference, entry: Entry) -> Bool {
+  gives_away(Str(reference), Str(reference), entry)
+}
+
+// Whether it gives any registered number away.
+pub spec fn is_telling(text: Str, case: Str, registry: Registry) -> Bool {
+  any entry in registry.entries { gives_away(text, case, entry) }
+}
+
+pub spec fn is_reference_telling(reference: CaseReference, registry: Registry) -> Bool {
+  is_telling(Str(reference), Str(reference), registry)
+}
+
+pub spec fn is_description_telling(bicycle: Bicycle, registry: Registry) -> Bool {
+  is_telling(Str(bicycle.description), Str(bicycle.reference), registry)
 }

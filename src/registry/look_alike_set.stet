@@ -50,6 +50,7 @@ pub fn LookAlikeSet.add(edit self, number: [Char]) {
 pub fn LookAlikeSet.has_any_in(self, text: [Char]) -> Bool {
   claim result == @meets(text)
 
+  if @lengths.is_empty() { return false }
   outline = outline_of(text)
   @lengths.any(length => @has_any_of_length(length, text, outline))
 }

@@ -124,7 +124,7 @@ fn is_telling(written: Str, others: [(Str, Str, Description?)] = []) -> Bool {
     registry.add(number_of(number), reference_of(reference), other)
   }
 
-  registry.withholds(description, "MET-41")
+  Caption.of_description(description, "MET-41").is_withheld(registry)
 }
 
 test "a description gives its own number away as a reference would" {

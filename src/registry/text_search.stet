@@ -63,7 +63,10 @@ pub fn texts_holding_any(texts: [Str], numbers: [[Char]], rule: TellingRule) -> 
 fn without_marks(chars: [Char]) -> List<Char> {
   claim result == letters_and_digits(chars)
 
-  chars.filter(c => unicode.is_letter(c) or unicode.is_digit(c))
+  // This allocates once, where `filter` would grow its list.
+  var bare = copy chars
+  bare.retain(c => unicode.is_letter(c) or unicode.is_digit(c))
+  bare
 }
 
 fn has_number(text: [Char], number: [Char], rule: TellingRule) -> Bool {

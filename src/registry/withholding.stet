@@ -1,0 +1,72 @@
+// Finds the case references and descriptions that mustn't be shown, since they give a number away.
+pub module
+
+import ./case_reference { CaseReference }
+import ./description { Description }
+import ./disclosure { gives_away, gives_away_under, is_telling }
+import ./hidden_number { HiddenNumber, texts_holding_any }
+import ./registry { Entry, Registry }
+
+// A text that volunteers get to see, and the case that it's shown under. References and
+// descriptions are both captions, and so are held to one rule.
+pub data Caption { text: Str, case: Str }
+
+pub fn Caption.of_reference(reference: CaseReference) -> Caption {
+  Caption { text: Str(reference), case: Str(reference) }
+}
+
+pub fn Caption.of_description(description: Description, reference: CaseReference) -> Caption {
+  Caption { text: Str(description), case: Str(reference) }
+}
+
+internal fn Caption.holds_number_of(self, entry: Entry) -> Bool {
+  claim result == gives_away(@text, @case, entry)
+
+  entry.number.is_held_by(
+    @text,
+    if Str(entry.reference) == @case { :own_case } else { :other_case },
+  )
+}
+
+pub fn Caption.is_withheld(self, registry: Registry) -> Bool {
+  claim result == is_telling(@text, @case, registry)
+
+  withheld_among([self], registry).has(self)
+}
+
+// Asking about each caption in turn would go through the whole registry for every one of them.
+pub fn withheld_among(captions: [Caption], registry: Registry) -> Set<Caption> {
+  claim every caption in captions {
+    result.has(caption) == is_telling(caption.text, caption.case, registry)
+  }
+
+  var withheld = holding_own_case_numbers(captions, registry)
+
+  // The rule for a caption's own case is the stricter, so those numbers needn't be left out here.
+  numbers: List<read HiddenNumber> = registry.entries.map(entry => entry.number)
+  holding = texts_holding_any(numbers, captions.map(caption => caption.text), :other_case)
+  withheld.extend(captions.filter(caption => holding.has(caption.text)))
+  withheld
+}
+
+data Case { texts: List<Str> = [], numbers: List<read HiddenNumber> = [] }
+
+fn holding_own_case_numbers(captions: [Caption], registry: Registry) -> Set<Caption> {
+  var cases = Map<Str, Case>()
+  for caption in captions {
+    cases.get_or_insert(caption.case, Case {}).texts.push(caption.text)
+  }
+
+  for entry in registry.entries {
+    if edit cases.get(Str(entry.reference)) is some(own) { own.numbers.push(entry.number) }
+  }
+
+  var holding = Set<Caption>()
+  for case, own in cases {
+    for text in texts_holding_any(own.numbers, own.texts, :own_case) {
+      holding.add(Caption { text, case })
+    }
+  }
+
+  holding
+}
