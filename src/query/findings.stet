@@ -111,7 +111,7 @@ pub spec fn printout(
   cases: [CaseReference],
   bicycles: [Bicycle],
   partly_described: [CaseReference],
-  is_any_withheld: Bool,
+  is_any_case_withheld: Bool,
   has_warning: Bool,
 ) -> [u8] {
   first_line = match strength {
@@ -121,7 +121,12 @@ pub spec fn printout(
     :no_match => "none\n"
   }
 
-  notice = if is_any_withheld { "a case reference is withheld; ask a coordinator\n" } else { "" }
+  notice = if is_any_case_withheld {
+    "a case reference is withheld; ask a coordinator\n"
+  } else {
+    ""
+  }
+
   warning = if has_warning {
     "part of the number was unreadable; tell the police contact\n"
   } else {
