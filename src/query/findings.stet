@@ -31,6 +31,7 @@ pub spec fn is_hit(entry: Entry, registry: Registry, typed: FrameNumber) -> Bool
 // The hits' cases, each once and oldest first, without those that would give a number away.
 pub spec fn cases_to_show(registry: Registry, typed: FrameNumber) -> [CaseReference] {
   cases_among(registry.entries, registry, typed)
+    .filter(reference => not is_reference_telling(reference, registry))
 }
 
 pub spec fn cases_among(
@@ -38,21 +39,23 @@ pub spec fn cases_among(
   registry: Registry,
   typed: FrameNumber,
 ) -> [CaseReference] {
-  claim result.is_empty() or any hit in entries { is_hit(hit, registry, typed) }
+  claim every reference: CaseReference {
+    result.has(reference)
+      == any hit in entries { is_hit(hit, registry, typed) and hit.reference == reference }
+  }
 
   entry = entries.last() else return []
   earlier = cases_among(entries[..entries.size - 1], registry, typed)
-  is_shown = is_hit(entry, registry, typed) and not is_reference_telling(entry.reference, registry)
-  if is_shown and not earlier.has(entry.reference) { earlier + [entry.reference] } else { earlier }
+  if is_hit(entry, registry, typed) and not earlier.has(entry.reference) {
+    earlier + [entry.reference]
+  } else {
+    earlier
+  }
 }
 
 // The hits' descriptions, each once in its case and oldest first, so far as they're safe to show.
 pub spec fn bicycles_to_show(registry: Registry, typed: FrameNumber) -> [Bicycle] {
-  without_telling(bicycles_among(registry.entries, registry, typed), registry)
-}
-
-pub spec fn without_telling(bicycles: [Bicycle], registry: Registry) -> [Bicycle] {
-  bicycles.filter(bicycle => {
+  bicycles_among(registry.entries, registry, typed).filter(bicycle => {
     not is_reference_telling(bicycle.reference, registry)
       and not is_description_telling(bicycle, registry)
   })
@@ -90,7 +93,7 @@ pub spec fn cases_partly_described(registry: Registry, typed: FrameNumber) -> [C
   )
 }
 
-pub spec fn missing_any(
+spec fn missing_any(
   cases: [CaseReference],
   bicycles: [Bicycle],
   shown: [Bicycle],
