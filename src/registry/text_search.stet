@@ -12,8 +12,8 @@ import ./run_set { RunSet }
 import ./sieve { Sieve }
 import ./telling_rule { TellingRule, shortest_distinctive_number }
 
-// Up to this many bytes of text are compared with a number in less time than it takes to index it.
-const most_bytes_without_index = 64
+// Up to this size, one text is compared with a number in less time than it takes to index that.
+const longest_unindexed_text = 64
 
 // Compares the text with each number in turn.
 pub fn holds_any(written: Str, numbers: [[Char]], rule: TellingRule) -> Bool {
@@ -33,8 +33,9 @@ pub fn texts_holding_any(texts: [Str], numbers: [[Char]], rule: TellingRule) -> 
     result.has(written) == any number in numbers { gives_away_under(rule, written, number) }
   }
 
-  is_short = texts.sum(written => written.size) <= most_bytes_without_index
-  if rule is :own_case and (numbers.size == 1 or is_short) {
+  // Most cases have one bicycle, or one short text to show, and need no index.
+  is_one_short_text = texts is [only] and only.size <= longest_unindexed_text
+  if rule is :own_case and (numbers.size == 1 or is_one_short_text) {
     return Set.of(texts.filter(written => holds_any(written, numbers, rule)))
   }
 
