@@ -17,6 +17,8 @@ pub fn find_hits(registry: Registry, typed: FrameNumber) -> Hits {
   claim result.strength == strength_found(registry, typed)
   claim result.cases.keys() == cases_among(registry.entries, registry, typed)
   claim result.bicycles.keys() == bicycles_among(registry.entries, registry, typed)
+  claim every bicycle in result.bicycles { result.cases.has(bicycle.reference) }
+  claim result.strength.names_case or (result.cases.is_empty() and result.bicycles.is_empty())
 
   distances = registry.entries.map(entry => entry.number.distance_to(typed))
   smallest = distances.min() else return Hits { strength: :no_match }

@@ -27,11 +27,18 @@ pub fn look_up(registry: Registry, typed: FrameNumber) -> Answer {
 
   withheld = withheld_from(hits, registry)
   references = hits.cases.keys().filter(reference => not withheld.has_case(reference))
+  bicycles = hits.bicycles.keys().filter(bicycle => not withheld.has_bicycle(bicycle))
   left_out = hits.bicycles.keys().filter(bicycle => withheld.has_bicycle(bicycle))
+
+  // These steps make the proof quicker.
+  prove references == cases_to_show(registry, typed)
+  prove bicycles == bicycles_to_show(registry, typed)
+  prove every bicycle in hits.bicycles.keys() { left_out.has(bicycle) == not bicycles.has(bicycle) }
+
   Answer {
     strength: hits.strength,
     references,
-    bicycles: hits.bicycles.keys().filter(bicycle => not withheld.has_bicycle(bicycle)),
+    bicycles,
     partly_described: cases_with_any(left_out, references),
     is_any_case_withheld: hits.cases.any(reference => withheld.has_case(reference)),
     has_warning: not typed.is_whole(),
@@ -42,16 +49,16 @@ pub fn look_up(registry: Registry, typed: FrameNumber) -> Answer {
 type Withheld { captions: Set<Caption> }
 
 fn withheld_from(hits: Hits, registry: Registry) -> Withheld {
+  proved require every bicycle in hits.bicycles { hits.cases.has(bicycle.reference) }
+
   claim every reference in hits.cases {
     result.has_case(reference) == is_reference_telling(reference, registry)
   }
 
   claim every bicycle in hits.bicycles {
-    if hits.cases.has(bicycle.reference) {
-      result.has_bicycle(bicycle)
-        == (is_reference_telling(bicycle.reference, registry)
-          or is_description_telling(bicycle, registry))
-    }
+    result.has_bicycle(bicycle)
+      == (is_reference_telling(bicycle.reference, registry)
+        or is_description_telling(bicycle, registry))
   }
 
   references = hits.cases.map(reference => Caption.of_reference(reference))

@@ -180,6 +180,19 @@ pub proof fn descriptions_change_no_match(a: Registry, b: Registry, typed: Frame
   prove every end in 0..=a.entries.size {
     cases_among(a.entries[..end], a, typed) == cases_among(b.entries[..end], b, typed)
   }
+
+  prove cases_among(a.entries, a, typed) == cases_among(b.entries, b, typed)
+
+  same_cases_are_safe(cases_among(a.entries, a, typed), a, b)
+}
+
+proof fn same_cases_are_safe(cases: [CaseReference], a: Registry, b: Registry) {
+  require every reference in cases {
+    is_reference_telling(reference, a) == is_reference_telling(reference, b)
+  }
+
+  claim cases.filter(reference => not is_reference_telling(reference, a))
+    == cases.filter(reference => not is_reference_telling(reference, b))
 }
 
 // Two queries that find the same print the same, whatever numbers are registered or were typed.

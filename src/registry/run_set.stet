@@ -49,6 +49,8 @@ pub fn RunSet.has_any_in(self, text: [Char]) -> Bool {
 
   if @runs.is_empty() { return false }
   for length in @shortest..@longest + 1 {
+    invariant every run in @runs { run.size >= length or not has_run(text, run) }
+
     for at in 0..text.size - length + 1 {
       invariant every run in @runs {
         run.size != length or every i in 0..at { text[i..i + run.size] != run }

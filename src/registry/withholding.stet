@@ -45,13 +45,80 @@ pub fn withheld_among(captions: [Caption], registry: Registry) -> Set<Caption> {
   // The rule for a caption's own case is the stricter, so those numbers needn't be left out here.
   numbers: List<read HiddenNumber> = registry.entries.map(entry => entry.number)
   holding = texts_holding_any(numbers, captions.map(caption => caption.text), :other_case)
+  prove every caption in captions {
+    holding.has(caption.text) == any entry in registry.entries {
+      gives_away_under(:other_case, caption.text, entry.number.chars())
+    }
+  }
+
   withheld.extend(captions.filter(caption => holding.has(caption.text)))
   withheld
 }
 
+fn holding_own_case_numbers(captions: [Caption], registry: Registry) -> Set<Caption> {
+  claim every caption in captions {
+    result.has(caption) == gives_own_case_away(caption, registry)
+  }
+
+  var holding = Set<Caption>()
+  cases = cases_of(captions, registry)
+  for case, own in cases {
+    invariant every caption in captions {
+      holding.has(caption)
+        == (not _rest.has(caption.case) and gives_own_case_away(caption, registry))
+    }
+
+    texts = texts_holding_any(own.numbers, own.texts, :own_case)
+    prove every caption in captions {
+      if caption.case == case {
+        texts.has(caption.text) == gives_own_case_away(caption, registry)
+      }
+    }
+
+    spec before = holding
+    for text in texts {
+      invariant every caption in captions {
+        holding.has(caption)
+          == (before.has(caption)
+            or (caption.case == case and texts.has(caption.text) and not _rest.has(caption.text)))
+      }
+
+      holding.add(Caption { text, case })
+    }
+  }
+
+  holding
+}
+
+spec fn gives_own_case_away(caption: Caption, registry: Registry) -> Bool {
+  any entry in registry.entries {
+    Str(entry.reference) == caption.case
+      and gives_away_under(:own_case, caption.text, entry.number.chars())
+  }
+}
+
 data Case { texts: List<Str> = [], numbers: List<read HiddenNumber> = [] }
 
-fn holding_own_case_numbers(captions: [Caption], registry: Registry) -> Set<Caption> {
+// Each case that has a caption, with those captions' texts and all of its numbers.
+fn cases_of(captions: [Caption], registry: Registry) -> Map<Str, Case> {
+  claim every caption in captions {
+    result.get(caption.case) is some(own) and own.texts.has(caption.text)
+  }
+
+  claim every entry in registry.entries {
+    if result.get(Str(entry.reference)) is some(own) {
+      any number in own.numbers { number.chars() == entry.number.chars() }
+    }
+  }
+
+  claim every case, own in result {
+    every number in own.numbers {
+      any entry in registry.entries {
+        Str(entry.reference) == case and entry.number.chars() == number.chars()
+      }
+    }
+  }
+
   var cases = Map<Str, Case>()
   for caption in captions {
     cases.get_or_insert(caption.case, Case {}).texts.push(caption.text)
@@ -61,12 +128,5 @@ fn holding_own_case_numbers(captions: [Caption], registry: Registry) -> Set<Capt
     if edit cases.get(Str(entry.reference)) is some(own) { own.numbers.push(entry.number) }
   }
 
-  var holding = Set<Caption>()
-  for case, own in cases {
-    for text in texts_holding_any(own.numbers, own.texts, :own_case) {
-      holding.add(Caption { text, case })
-    }
-  }
-
-  holding
+  cases
 }
