@@ -70,3 +70,4 @@ pub const not_plain =
   failed(2, "use plain letters and digits in a frame number, and leave out other marks")
 
 pub const no_registry = failed(3, "there's no registry; set FRAMECHECK_DATA to its folder")
+pub const damaged_registry = failed(3, "the registry is damaged, or is from a later version")

@@ -1,8 +1,8 @@
 // Adding and retiring entries, and the spelling of their cases.
 import server/scenarios { read_file, run_command }
 import /src/main {
-  entry, not_registered, one_entry, printed, registered, registered_with, registry_file, respelled,
-  retired, started, with_no_registry, with_one_entry, with_registry,
+  entry, no_registry, not_registered, one_entry, printed, registered, registered_with,
+  registry_file, respelled, retired, started, with_no_registry, with_one_entry, with_registry,
 }
 
 test "the first entry starts a registry, and says so" with scenarios {
@@ -20,6 +20,15 @@ test "an entry can be added twice, and is retired once" with scenarios {
     expect run_command("registry retire GX77 --case MET-9") == retired
     expect run_command("registry retire GX77 --case MET-9") == not_registered
     expect read_file(registry_file) == one_entry
+  })
+}
+
+test "retiring the only entry leaves an empty registry, and not a missing one" with scenarios {
+  with_no_registry(() => {
+    expect run_command("check WTU108552C") == no_registry
+    expect run_command("registry add WTU108552C --case MET-41") == registered_with(started)
+    expect run_command("registry retire 'wtu 108-552c' --case MET-41") == retired
+    expect run_command("check WTU108552C") == printed("none\n")
   })
 }
 

@@ -2,7 +2,10 @@
 import server/scenarios {
   check_all_or_nothing, check_concurrent, main_host, read_file, run_command, write_file,
 }
-import /src/main { failed, no_registry, one_entry, registry_file, with_no_registry, with_one_entry }
+import /src/main {
+  damaged_registry, entry, failed, no_registry, one_entry, registry_file, with_no_registry,
+  with_one_entry, with_registry,
+}
 
 const damaged_files: List<Text> = [
   "",
@@ -22,11 +25,16 @@ test "a damaged registry is reported, and is neither quoted nor overwritten" wit
   with_no_registry(
     () => for damaged in damaged_files {
       write_file(registry_file, damaged)
-      expect run_command(command)
-        == failed(3, "the registry is damaged, or is from a later version")
+      expect run_command(command) == damaged_registry
       expect read_file(registry_file) == damaged
     }
   )
+}
+
+test "one blank description makes the whole registry damaged" with scenarios {
+  with_registry([entry("GX40917", "KENT-7"), entry("WTU108552C", "MET-41", "")], () => {
+    expect run_command("check GX40917") == damaged_registry
+  })
 }
 
 test "a missing registry isn't taken for an empty one" with scenarios {

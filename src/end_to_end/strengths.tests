@@ -1,6 +1,8 @@
 // What a query says of how near a number is.
 import server/scenarios { CommandResult, run_command }
-import /src/main { entry, printed, retired, with_no_registry, with_one_entry, write_registry }
+import /src/main {
+  entry, printed, retired, with_no_registry, with_one_entry, with_registry, write_registry,
+}
 
 test "a query gives each strength, and nothing once the entry is retired" with scenarios {
   with_one_entry(() => {
@@ -12,6 +14,16 @@ test "a query gives each strength, and nothing once the entry is retired" with s
 
     expect run_command("registry retire WTU108552C --case MET-41") == retired
     expect run_command("check WTU108552C") == printed("none\n")
+  })
+}
+
+test "a misreading that's another stolen number names only that one's case" with scenarios {
+  entries = [
+    entry("WTU108552C", "MET-41", "red Trek hybrid"),
+    entry("WTU108562C", "KENT-7", "blue tandem"),
+  ]
+  with_registry(entries, () => {
+    expect run_command("check WTU108562C") == printed("exact\ncase: KENT-7\nbicycle: blue tandem\n")
   })
 }
 

@@ -84,3 +84,10 @@ test "add warns only of the description that it's given, and has saved" with sce
     expect run_command("check GX51700C") == printed("exact\ncase: KENT-7\nbicycle: red Trek\n")
   })
 }
+
+test "add doesn't warn that its number gets an older description withheld" with scenarios {
+  with_registry([entry("GX51790C", "KENT-7", "blue tandem, 700c wheels")], () => {
+    expect run_command("registry add GX51700C --case KENT-7") == registered
+    expect run_command("check GX51790C") == printed("exact\ncase: KENT-7\n{description_withheld}")
+  })
+}

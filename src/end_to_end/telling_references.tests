@@ -32,6 +32,18 @@ test "a saved reference with most of its own number is retired, and then replace
   })
 }
 
+test "a reference with two of its numbers is replaced once both are retired" with scenarios {
+  both = "WTU108552C and GX40517799"
+  with_registry([entry("WTU108552C", both), entry("GX40517799", both)], () => {
+    expect run_command("registry retire WTU108552C --case '{both}'") == retired
+    expect run_command("registry add WTU108552C --case MET-41") == given_away_by(both)
+
+    expect run_command("registry retire GX40517799 --case '{both}'") == retired
+    expect run_command("registry add WTU108552C --case MET-41") == registered
+    expect run_command("registry add GX40517799 --case MET-41") == registered
+  })
+}
+
 test "a telling reference in a hand-written registry is withheld" with scenarios {
   with_registry([entry("WTU108552C", "bike 108552")], () => {
     expect run_command("check WTU1O8552C") == printed("strong\n{case_withheld}")
