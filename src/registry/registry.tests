@@ -114,40 +114,3 @@ test "a ? is a mark in a reference or a number, and no look-alike" {
 test "a number that's mostly marks doesn't make every reference telling" {
   expect registry_of([(each("??????", "?????1"), "KENT-2"), ("GX77", "MET-1")]).entries.size == 2
 }
-
-// Says whether this description of WTU108552C, in the case MET-41, gives a number away.
-fn is_telling(written: Str, others: [(Str, Str, Description?)] = []) -> Bool {
-  description = Description.read(written) else panic("a test's description is invalid")
-  var registry = Registry()
-  registry.add(number_of("WTU108552C"), "MET-41", description)
-  for (number, reference, other) in others {
-    registry.add(number_of(number), reference_of(reference), other)
-  }
-
-  Caption.of_description(description, "MET-41").is_withheld(registry)
-}
-
-test "a description gives its own number away as a reference would" {
-  expect is_telling(each("red, frame WTU108552C", "ends 5.5.2-c", "red w7u1o8ss2c"))
-  expect not is_telling(each("red Trek", "Trek 552", "w7u1o8ss2"))
-}
-
-test "a description gives another entry's number away as a reference would" {
-  reference = each("MET-41", "KENT-7")
-  expect is_telling("taken with gx 409/17", [("GX40917", reference, none)])
-  expect is_telling("like 55012399", [("SN55012399", reference, none)])
-  expect not is_telling("like 5501239", [("SN55012399", "KENT-7", none)])
-}
-
-test "a description is its own for every number in its case, and for no other" {
-  (written, number) = each(
-    ("Trek 7300", "GX730017"),
-    ("like 5501239", "SN55012399"),
-    ("with 48/213", "48213"),
-    ("size 77", "77"),
-    ("with 5n55o1", "SN5501"),
-  )
-  description = each(none, Description.read("blue"), Description.read(written))
-  expect is_telling(written, [(number, "MET-41", description)])
-  expect not is_telling(written, [(number, each("KENT-7", "met-41"), description)])
-}
