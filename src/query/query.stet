@@ -1,6 +1,8 @@
 // What a volunteer learns about a frame number.
 pub module
 
+part theorems
+
 import /src/matching/frame_number { FrameNumber }
 import /src/registry/case_reference { CaseReference }
 import /src/registry/disclosure { is_description_telling, is_reference_telling }

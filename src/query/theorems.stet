@@ -1,21 +1,13 @@
 // What volunteers and owners can rely on in every answer. These follow from `look_up`'s claims.
+part of query
 
 import /src/matching/distance { fits, fitting_is_nearest, unread_count, zero_only_if_equal }
-import /src/matching/frame_number { FrameNumber }
 import /src/matching/spelling { normal_form }
 import /src/matching/strength { Strength }
-import /src/registry/case_reference { CaseReference }
 import /src/registry/disclosure {
-  can_be_read_in, differs_everywhere, is_description_telling, is_reference_telling, is_telling,
-  letters_and_digits, spells_out,
+  can_be_read_in, differs_everywhere, is_telling, letters_and_digits, spells_out,
 }
-import /src/registry/registry { Bicycle, Registry }
-import ./answer { Answer }
-import ./findings {
-  bicycles_among, bicycles_to_show, cases_among, cases_partly_described, cases_to_show, distance_of,
-  is_case_withheld, is_hit, is_nearest, strength_found,
-}
-import ./query { look_up }
+import ./findings { bicycles_among, cases_among, distance_of, is_hit, is_nearest }
 
 // The strength depends only on the smallest distance.
 pub proof fn nearest_decides_strength(registry: Registry, typed: FrameNumber) {
