@@ -6,6 +6,7 @@ import ./description { Description }
 import ./disclosure { gives_away, gives_away_under, is_telling }
 import ./hidden_number { HiddenNumber, texts_holding_any }
 import ./registry { Entry, Registry }
+import ./telling_rule { TellingRule }
 
 // A text that volunteers get to see, and the case that it's shown under. References and
 // descriptions are both captions, and so are held to one rule.
@@ -22,10 +23,8 @@ pub fn Caption.of_description(description: Description, reference: CaseReference
 internal fn Caption.holds_number_of(self, entry: Entry) -> Bool {
   claim result == gives_away(@text, @case, entry)
 
-  entry.number.is_held_by(
-    @text,
-    if Str(entry.reference) == @case { :own_case } else { :other_case },
-  )
+  rule: TellingRule = if Str(entry.reference) == @case { :own_case } else { :other_case }
+  entry.number.is_held_by(@text, rule)
 }
 
 pub fn Caption.is_withheld(self, registry: Registry) -> Bool {
@@ -34,7 +33,8 @@ pub fn Caption.is_withheld(self, registry: Registry) -> Bool {
   withheld_among([self], registry).has(self)
 }
 
-// Asking about each caption in turn would go through the whole registry for every one of them.
+// Returns those of the captions that give a number away. Asking about each in turn would go through
+// the whole registry for every one of them.
 pub fn withheld_among(captions: [Caption], registry: Registry) -> Set<Caption> {
   claim every caption in captions {
     result.has(caption) == is_telling(caption.text, caption.case, registry)
@@ -68,23 +68,14 @@ fn holding_own_case_numbers(captions: [Caption], registry: Registry) -> Set<Capt
         == (not _rest.has(caption.case) and gives_own_case_away(caption, registry))
     }
 
-    texts = texts_holding_any(own.numbers, own.texts, :own_case)
+    found = texts_holding_any(own.numbers, own.texts, :own_case)
     prove every caption in captions {
       if caption.case == case {
-        texts.has(caption.text) == gives_own_case_away(caption, registry)
+        found.has(caption.text) == gives_own_case_away(caption, registry)
       }
     }
 
-    spec before = holding
-    for text in texts {
-      invariant every caption in captions {
-        holding.has(caption)
-          == (before.has(caption)
-            or (caption.case == case and texts.has(caption.text) and not _rest.has(caption.text)))
-      }
-
-      holding.add(Caption { text, case })
-    }
+    holding.extend(found.keys().map(text => Caption { text, case }))
   }
 
   holding
