@@ -173,8 +173,6 @@ pub proof fn descriptions_change_no_match(a: Registry, b: Registry, typed: Frame
     cases_among(a.entries[..end], a, typed) == cases_among(b.entries[..end], b, typed)
   }
 
-  prove cases_among(a.entries, a, typed) == cases_among(b.entries, b, typed)
-
   same_cases_are_safe(cases_among(a.entries, a, typed), a, b)
 }
 

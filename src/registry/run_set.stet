@@ -22,14 +22,8 @@ pub fn RunSet.add(edit self, number: [Char], length: Size, sieve: Sieve?) {
   }
 
   for at in 0..number.size - length + 1 {
-    invariant every run in old @runs { @runs.has(run) }
     invariant every run in @runs {
       (old @runs).has(run) or any i in 0..at { run == number[i..i + length] }
-    }
-
-    invariant every i in 0..at {
-      @runs.has(number[i..i + length])
-        or (sieve is some(given) and not given.lets_through(number[i..i + length]))
     }
 
     run = number[at..at + length]

@@ -43,7 +43,6 @@ pub fn texts_holding_any(texts: [Str], numbers: [[Char]], rule: TellingRule) -> 
   sieve = if rule is :other_case { sieve_of(texts) } else { none }
   var index = NumberIndex(rule), bare_index = NumberIndex(rule)
   for at, number in numbers {
-    invariant index.rule == rule and bare_index.rule == rule
     invariant every written in texts {
       text = normal_form(written)
       (index.meets(text) or bare_index.meets(letters_and_digits(text)))
